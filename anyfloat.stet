@@ -1,0 +1,3 @@
+// Binary floating-point numbers with as many bits as you choose.
+
+pub module
