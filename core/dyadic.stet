@@ -1,0 +1,42 @@
+// Unsigned binary fractions, which have no precision of their own.
+
+import big { Nat }
+
+// This has room for the exponent of a product or a quotient of two floats, and the difference of
+// any two fits in an Int.
+pub type Exponent = Int where -(1 << 62) < it < 1 << 62
+
+// The number mantissa * 2^exponent. The mantissa may be even, so a number has many forms.
+pub data Dyadic { mantissa: Nat, exponent: Exponent }
+
+// The leading bits of a true answer. If `has_more` is true, the answer is above `kept`, by less
+// than one in the last place of its mantissa.
+pub data Truncated { kept: Dyadic, has_more: Bool = false }
+
+pub fn Dyadic.zero() -> Dyadic { Dyadic { mantissa: Nat.zero(), exponent: 0 } }
+
+pub fn Dyadic.is_zero(self) -> Bool { @mantissa.is_zero() }
+
+// The place just above the highest bit. Unless it's zero, the number is in 2^(top - 1)..2^top.
+pub fn Dyadic.top(self) -> Int { @exponent + @mantissa.bit_length() }
+
+// The mantissa that the number would have with a lower exponent. It grows with the difference, so
+// callers deal with wide gaps first.
+pub fn Dyadic.mantissa_at(self, exponent: Exponent) -> Nat {
+  require exponent <= @exponent
+
+  @mantissa.shl(@exponent - exponent)
+}
+
+// Returns -1, 0 or 1, as this number is less than, equal to or greater than the other.
+pub fn Dyadic.compare(self, other: Dyadic) -> Int {
+  if @is_zero() or other.is_zero() or @exponent == other.exponent {
+    @mantissa.compare(other.mantissa)
+  } else if @top() != other.top() {
+    if @top() < other.top() { -1 } else { 1 }
+  } else if @exponent > other.exponent {
+    @mantissa_at(other.exponent).compare(other.mantissa)
+  } else {
+    @mantissa.compare(other.mantissa_at(@exponent))
+  }
+}

@@ -1,0 +1,101 @@
+// The directions of rounding, and the one place where a number's low bits are dropped.
+
+import big { Nat }
+import ./dyadic { Dyadic, Exponent, Truncated }
+
+// Which of its two neighbors an answer becomes, if it can't be held exactly.
+pub type Rounding =
+  | nearest_even
+  | nearest_away
+  | toward_zero
+  | away_from_zero
+  | toward_positive
+  | toward_negative
+
+// Where a result lies on the number line: at the true answer, above it or below it.
+pub type Accuracy = exact | rounded_up | rounded_down
+
+// A result, and the note of how it was rounded.
+pub data Rounded<T> { value: T, accuracy: Accuracy }
+
+// How large the dropped digits are, beside one in the last place that's kept.
+pub type Dropped = nothing | under_half | half | over_half
+
+// Whether to add one in the last place of a magnitude, after digits were dropped from it.
+pub fn Rounding.goes_outward(self, is_negative: Bool, is_odd: Bool, dropped: Dropped) -> Bool {
+  dropped != :nothing and match self {
+    :nearest_even => dropped == :over_half or (dropped == :half and is_odd)
+    :nearest_away => dropped != :under_half
+    :toward_zero => false
+    :away_from_zero => true
+    :toward_positive => not is_negative
+    :toward_negative => is_negative
+  }
+}
+
+// The note for a result that isn't exact, and is either further from zero than the truth or nearer.
+pub fn inexact(is_negative: Bool, went_outward: Bool) -> Accuracy {
+  if went_outward == is_negative { :rounded_down } else { :rounded_up }
+}
+
+// Rounds a magnitude to a multiple of 2^place.
+pub fn to_place(
+  is_negative: Bool,
+  take number: Truncated,
+  place: Exponent,
+  rounding: Rounding,
+) -> Rounded<Dyadic> {
+  // Without a bit below the place, there's no telling which neighbor is nearer.
+  require not number.has_more or number.kept.exponent < place
+
+  Truncated { kept, has_more } = take number
+  if place <= kept.exponent { return Rounded { value: kept, accuracy: :exact } }
+
+  (whole, dropped) = drop_bits(take kept.mantissa, place - kept.exponent, has_more)
+  is_outward = rounding.goes_outward(is_negative, whole.is_odd(), dropped)
+  mantissa = if is_outward { whole.add(Nat.from_u64(1)) } else { whole }
+  Rounded {
+    value: Dyadic { mantissa, exponent: place },
+    accuracy: if dropped == :nothing { :exact } else { inexact(is_negative, is_outward) },
+  }
+}
+
+// Rounds a magnitude so that its mantissa has no more than `bits` bits.
+pub fn to_bits(
+  is_negative: Bool,
+  take number: Truncated,
+  bits: Size,
+  rounding: Rounding,
+) -> Rounded<Dyadic> {
+  require bits >= 1
+
+  place = number.kept.top() - bits
+  var rounded = to_place(is_negative, number, place, rounding)
+
+  // A carry out of the top leaves a power of two, which loses nothing by a shift.
+  if rounded.value.mantissa.bit_length() > bits {
+    rounded.value = Dyadic { mantissa: rounded.value.mantissa.shr(1), exponent: place + 1 }
+  }
+
+  rounded
+}
+
+// Drops the lowest `count` bits, which may be far more than the mantissa has.
+fn drop_bits(take mantissa: Nat, count: Int, has_more: Bool) -> (Nat, Dropped) {
+  require count >= 1
+
+  if count > mantissa.bit_length() {
+    return (Nat.zero(), dropped_part(false, has_more or not mantissa.is_zero()))
+  }
+
+  has_lower_bits = has_more or not mantissa.low_bits(count - 1).is_zero()
+  dropped = dropped_part(mantissa.has_bit(count - 1), has_lower_bits)
+  (mantissa.shr(count), dropped)
+}
+
+table dropped_part(has_half_bit: Bool, has_lower_bits: Bool) -> Dropped {
+  false | false => :nothing
+  false | true  => :under_half
+  true  | false => :half
+  true  | true  => :over_half
+}
