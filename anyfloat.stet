@@ -1,3 +1,158 @@
 // Binary floating-point numbers with as many bits as you choose.
+//
+// Each value has its own precision. Each result is the true answer rounded once, and comes with a
+// note of whether it's exact, rounded up or rounded down.
 
 pub module
+
+import big { Integer, Nat }
+import ./core/dyadic { Dyadic, Truncated }
+import ./core/rounding as round
+
+pub type Rounding = round.Rounding
+pub type Accuracy = round.Accuracy
+pub type Rounded<T> = round.Rounded<T>
+
+// A value that uses this many bits takes 128 GiB. The limit keeps sums of exponents inside an Int.
+pub const max_precision = 1 << 40
+
+// The smallest positive value is 2^-exponent_limit, and finite ones are below 2^exponent_limit.
+pub const exponent_limit = 1 << 60
+
+// A number of significant bits. An F64 has 53.
+pub type Precision = Int where 1 <= it <= max_precision
+
+// A finite number, a signed zero or an infinity. There is no NaN.
+//
+// It has no `==`, since values may be equal and yet differ in precision or sign. Use `compare`.
+pub type Float {
+  pub readonly precision: Precision,
+  // This is true of -0 too.
+  pub readonly is_negative: Bool,
+  magnitude: Magnitude,
+}
+
+// A mantissa isn't padded to the precision, so a short number such as 3 is cheap at any precision.
+type Magnitude = finite(Dyadic) | infinite
+
+// The number mantissa * 2^exponent.
+pub data Parts { mantissa: Integer, exponent: Int }
+
+// Returns +0. For -0, call `neg` on it.
+pub fn Float.zero(precision: Precision) -> Float {
+  Float { precision, is_negative: false, magnitude: :finite(Dyadic.zero()) }
+}
+
+// Returns the positive infinity.
+pub fn Float.infinity(precision: Precision) -> Float {
+  Float { precision, is_negative: false, magnitude: :infinite }
+}
+
+// Rounds mantissa * 2^exponent. To convert a big integer, pass 0 as the exponent.
+pub fn Float.from_parts(
+  take mantissa: Integer,
+  exponent: Int,
+  precision: Precision,
+  rounding: Rounding = :nearest_even,
+) -> Rounded<Float> {
+  // Any mantissa overflows or underflows long before these bounds, so they change no result.
+  bounded = exponent.clamp(-2 * exponent_limit, 2 * exponent_limit)
+  kept = Dyadic { mantissa: take mantissa.magnitude, exponent: bounded }
+  round_once(mantissa.negative, Truncated { kept }, precision, rounding)
+}
+
+// Rounds an integer. With 63 bits or more, it's always exact.
+pub fn Float.from_int(
+  number: Int,
+  precision: Precision,
+  rounding: Rounding = :nearest_even,
+) -> Rounded<Float> {
+  Float.from_parts(Integer.from_int(number), 0, precision, rounding)
+}
+
+// Returns the exact value with an odd mantissa, 0 * 2^0 for either zero, or none for an infinity.
+pub fn Float.parts(self) -> Parts? {
+  :finite(number) = @magnitude else return none
+  zeros = number.mantissa.trailing_zeros()
+    else return Parts { mantissa: Integer.from_int(0), exponent: 0 }
+
+  mantissa = Integer.from_sign_and_magnitude(@is_negative, number.mantissa.shr(zeros))
+  Parts { mantissa, exponent: number.exponent + zeros }
+}
+
+// Returns this value at another precision. Raising the precision is always exact.
+pub fn Float.with_precision(
+  self,
+  precision: Precision,
+  rounding: Rounding = :nearest_even,
+) -> Rounded<Float> {
+  :finite(kept) = @magnitude else return exactly(@is_negative, :infinite, precision)
+  round_once(@is_negative, Truncated { kept }, precision, rounding)
+}
+
+// Returns true for +0 and -0.
+pub fn Float.is_zero(self) -> Bool { @magnitude is :finite(number) and number.is_zero() }
+
+// Returns true for either infinity.
+pub fn Float.is_infinite(self) -> Bool { @magnitude is :infinite }
+
+// Flips the sign, even of a zero.
+pub fn Float.neg(take self) -> Float { Float { ..self, is_negative: not @is_negative } }
+
+// Clears the sign.
+pub fn Float.abs(take self) -> Float { Float { ..self, is_negative: false } }
+
+// Returns -1, 0 or 1, as this value is less than, equal to or greater than the other. Precisions
+// play no part, and -0 equals +0.
+pub fn Float.compare(self, other: Float) -> Int {
+  if @is_zero() and other.is_zero() { return 0 }
+  order = if @is_negative == other.is_negative { @magnitude.compare(other.magnitude) } else { 1 }
+  if @is_negative { -order } else { order }
+}
+
+fn Magnitude.compare(self, other: Magnitude) -> Int {
+  if self is :finite(a) and other is :finite(b) { return a.compare(b) }
+  Int(self is :infinite) - Int(other is :infinite)
+}
+
+// Makes a Float of a true answer. Every result that may be inexact comes from here.
+fn round_once(
+  is_negative: Bool,
+  take answer: Truncated,
+  precision: Precision,
+  rounding: Rounding,
+) -> Rounded<Float> {
+  if answer.kept.is_zero() {
+    return exactly(is_negative, :finite(Dyadic.zero()), precision)
+  }
+
+  // An answer below the smallest value goes straight to that or to zero. Rounding it to the
+  // precision first would round it twice.
+  Rounded { value, accuracy } = if answer.kept.top() <= -exponent_limit {
+    round.to_place(is_negative, answer, -exponent_limit, rounding)
+  } else {
+    round.to_bits(is_negative, answer, precision, rounding)
+  }
+
+  if value.top() > exponent_limit { return overflow(is_negative, precision, rounding) }
+  Rounded { value: Float { precision, is_negative, magnitude: :finite(value) }, accuracy }
+}
+
+// An infinity, or the largest finite value if the direction is toward zero.
+fn overflow(is_negative: Bool, precision: Precision, rounding: Rounding) -> Rounded<Float> {
+  is_outward = round.goes_outward(rounding, is_negative, is_odd: true, dropped: :over_half)
+  magnitude: Magnitude = if is_outward { :infinite } else { :finite(largest(precision)) }
+  Rounded {
+    value: Float { precision, is_negative, magnitude },
+    accuracy: round.inexact(is_negative, is_outward),
+  }
+}
+
+fn largest(precision: Precision) -> Dyadic {
+  all_ones = Integer.from_int(1).shl(precision).sub_int(1)
+  Dyadic { mantissa: all_ones.magnitude, exponent: exponent_limit - precision }
+}
+
+fn exactly(is_negative: Bool, take magnitude: Magnitude, precision: Precision) -> Rounded<Float> {
+  Rounded { value: Float { precision, is_negative, magnitude }, accuracy: :exact }
+}

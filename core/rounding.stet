@@ -22,8 +22,8 @@ pub data Rounded<T> { value: T, accuracy: Accuracy }
 pub type Dropped = nothing | under_half | half | over_half
 
 // Whether to add one in the last place of a magnitude, after digits were dropped from it.
-pub fn Rounding.goes_outward(self, is_negative: Bool, is_odd: Bool, dropped: Dropped) -> Bool {
-  dropped != :nothing and match self {
+pub fn goes_outward(rounding: Rounding, is_negative: Bool, is_odd: Bool, dropped: Dropped) -> Bool {
+  dropped != :nothing and match rounding {
     :nearest_even => dropped == :over_half or (dropped == :half and is_odd)
     :nearest_away => dropped != :under_half
     :toward_zero => false
@@ -52,7 +52,7 @@ pub fn to_place(
   if place <= kept.exponent { return Rounded { value: kept, accuracy: :exact } }
 
   (whole, dropped) = drop_bits(take kept.mantissa, place - kept.exponent, has_more)
-  is_outward = rounding.goes_outward(is_negative, whole.is_odd(), dropped)
+  is_outward = goes_outward(rounding, is_negative, whole.is_odd(), dropped)
   mantissa = if is_outward { whole.add(Nat.from_u64(1)) } else { whole }
   Rounded {
     value: Dyadic { mantissa, exponent: place },
