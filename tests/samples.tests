@@ -2,6 +2,7 @@
 
 import anyfloat { Accuracy, Float, Precision, Rounded }
 import big { Integer }
+import random { Rng }
 
 // mantissa * 2^exponent, which has to fit the precision.
 pub fn float(mantissa: Int, exponent: Int = 0, precision: Precision = 64) -> Float {
@@ -19,4 +20,29 @@ pub fn spelled(x: Float) -> Text {
 
 pub fn outcome(rounded: Rounded<Float>) -> (Text, Accuracy) {
   (spelled(rounded.value), rounded.accuracy)
+}
+
+// Mostly tiny precisions, where ties are common, and those around the end of a 64-bit limb.
+pub fn random_precision(edit rng: Rng) -> Precision {
+  match rng.below(3) {
+    0 => rng.between(1, 6)
+    1 => 64 * rng.between(1, 3) + rng.between(-2, 2)
+    else => rng.between(1, 220)
+  }
+}
+
+// A finite value. Its mantissa often has long runs of ones or zeros, which make carries and ties.
+pub fn random_float(edit rng: Rng) -> Float {
+  precision = random_precision(edit rng)
+  longest_run = if rng.below(3) == 0 { 3 } else { precision }
+  var mantissa = Integer.from_int(0), is_ones = rng.below(8) > 0, left = Int(precision)
+  while left > 0 {
+    run = min(left, rng.between(1, longest_run))
+    mantissa = if is_ones { mantissa.add_int(1).shl(run).sub_int(1) } else { mantissa.shl(run) }
+    (is_ones, left) = (not is_ones, left - run)
+  }
+
+  spread = [1, 8, 300][rng.below(3)]
+  signed = if rng.below(2) == 0 { mantissa } else { mantissa.neg() }
+  Float.from_parts(signed, rng.between(-spread, spread) - precision, precision).value
 }

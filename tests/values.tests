@@ -1,6 +1,8 @@
 import anyfloat { Accuracy, Float, Rounding, exponent_limit, max_precision }
 import big { Integer }
-import ./samples { float, outcome, spelled }
+import random
+import ./model { expect_rounded, fraction }
+import ./samples { float, outcome, random_float, random_precision, spelled }
 
 fn at_3_bits(mantissa: Int, exponent: Int, rounding: Rounding) -> (Text, Accuracy) {
   outcome(Float.from_parts(Integer.from_int(mantissa), exponent, 3, rounding))
@@ -64,5 +66,15 @@ test "raising a precision changes nothing else, and takes no memory" {
     raised = x.with_precision(max_precision, rounding)
     expect outcome(raised) == (spelled(x), :exact)
     expect raised.value.precision == max_precision and raised.value.compare(x) == 0
+  }
+}
+
+test "changing a precision and comparing agree with the model" (seed: u64, rounding: Rounding) {
+  var rng = random.new(seed)
+  for _ in 0..10 {
+    (x, precision) = (random_float(edit rng), random_precision(edit rng))
+    changed = x.with_precision(precision, rounding)
+    expect_rounded(changed, :ratio(fraction(x)), precision, rounding)
+    expect changed.value.compare(x) == fraction(changed.value).compare(fraction(x))
   }
 }
