@@ -5,9 +5,12 @@
 
 pub module
 
+part arithmetic
+
 import big { Integer, Nat }
 import ./core/dyadic { Dyadic, Truncated }
 import ./core/rounding as round
+import ./core/sums
 
 pub type Rounding = round.Rounding
 pub type Accuracy = round.Accuracy

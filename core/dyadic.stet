@@ -40,3 +40,30 @@ pub fn Dyadic.compare(self, other: Dyadic) -> Int {
     @mantissa.compare(other.mantissa_at(@exponent))
   }
 }
+
+// The exact sum, whose size grows with the gap between the exponents.
+pub fn Dyadic.add(self, other: Dyadic) -> Dyadic {
+  mantissa = if @exponent == other.exponent {
+    @mantissa.add(other.mantissa)
+  } else if @exponent > other.exponent {
+    @mantissa_at(other.exponent).add(other.mantissa)
+  } else {
+    @mantissa.add(other.mantissa_at(@exponent))
+  }
+
+  Dyadic { mantissa, exponent: min(@exponent, other.exponent) }
+}
+
+// The exact difference, whose size also grows with the gap. The other number can't be greater.
+pub fn Dyadic.sub(self, other: Dyadic) -> Dyadic {
+  difference = if @exponent == other.exponent {
+    @mantissa.checked_sub(other.mantissa)
+  } else if @exponent > other.exponent {
+    @mantissa_at(other.exponent).checked_sub(other.mantissa)
+  } else {
+    @mantissa.checked_sub(other.mantissa_at(@exponent))
+  }
+
+  mantissa = difference else panic("subtracted a greater magnitude")
+  Dyadic { mantissa, exponent: min(@exponent, other.exponent) }
+}

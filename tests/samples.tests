@@ -46,3 +46,15 @@ pub fn random_float(edit rng: Rng) -> Float {
   signed = if rng.below(2) == 0 { mantissa } else { mantissa.neg() }
   Float.from_parts(signed, rng.between(-spread, spread) - precision, precision).value
 }
+
+// Zero and every value of three bits, of either sign, over a few octaves.
+pub fn small_floats() -> List<Float> {
+  var all: List<Float> = [Float.zero(3)]
+  for exponent in [-7, -4, -1, 0, 1] {
+    for mantissa in 4..8 {
+      all.extend([float(mantissa, exponent, 3), float(-mantissa, exponent, 3)])
+    }
+  }
+
+  all
+}
