@@ -9,6 +9,7 @@ part arithmetic
 
 import big { Integer, Nat }
 import ./core/dyadic { Dyadic, Truncated }
+import ./core/products
 import ./core/rounding as round
 import ./core/sums
 
@@ -94,7 +95,7 @@ pub fn Float.with_precision(
 }
 
 // Returns true for +0 and -0.
-pub fn Float.is_zero(self) -> Bool { @magnitude is :finite(number) and number.is_zero() }
+pub fn Float.is_zero(self) -> Bool { @magnitude.is_zero() }
 
 // Returns true for either infinity.
 pub fn Float.is_infinite(self) -> Bool { @magnitude is :infinite }
@@ -112,6 +113,8 @@ pub fn Float.compare(self, other: Float) -> Int {
   order = if @is_negative == other.is_negative { @magnitude.compare(other.magnitude) } else { 1 }
   if @is_negative { -order } else { order }
 }
+
+fn Magnitude.is_zero(self) -> Bool { self is :finite(number) and number.is_zero() }
 
 fn Magnitude.compare(self, other: Magnitude) -> Int {
   if self is :finite(a) and other is :finite(b) { return a.compare(b) }

@@ -8,6 +8,9 @@ part of anyfloat
 // A calculation that has no answer, where IEEE 754 would give a NaN.
 pub table Undefined       | message: Str {
   infinity_minus_infinity | "infinity minus infinity is undefined"
+  zero_times_infinity     | "zero times infinity is undefined"
+  zero_over_zero          | "zero divided by zero is undefined"
+  infinity_over_infinity  | "infinity divided by infinity is undefined"
 }
 
 pub Undefined is Shown {
@@ -34,6 +37,59 @@ pub fn Float.sub(
 ) -> Rounded<Float> fails Undefined {
   bits = precision else max(@precision, other.precision)
   signed_sum(@is_negative, @magnitude, not other.is_negative, other.magnitude, bits, rounding)
+}
+
+// Returns the product.
+pub fn Float.mul(
+  self,
+  other: Float,
+  precision: Precision? = none,
+  rounding: Rounding = :nearest_even,
+) -> Rounded<Float> fails Undefined {
+  bits = precision else max(@precision, other.precision)
+  is_negative = @is_negative != other.is_negative
+  match take @magnitude.times(other.magnitude) {
+    :finite(kept) => round_once(is_negative, Truncated { kept }, bits, rounding)
+    :infinite => exactly(is_negative, :infinite, bits)
+  }
+}
+
+// Returns self * factor + addend. The product isn't rounded, and can't overflow or underflow.
+pub fn Float.mul_add(
+  self,
+  factor: Float,
+  addend: Float,
+  precision: Precision? = none,
+  rounding: Rounding = :nearest_even,
+) -> Rounded<Float> fails Undefined {
+  bits = precision else max(max(@precision, factor.precision), addend.precision)
+  is_negative = @is_negative != factor.is_negative
+  product = @magnitude.times(factor.magnitude)
+  signed_sum(is_negative, product, addend.is_negative, addend.magnitude, bits, rounding)
+}
+
+// Returns the quotient. Anything but a zero, when divided by a zero, is an exact infinity.
+pub fn Float.div(
+  self,
+  divisor: Float,
+  precision: Precision? = none,
+  rounding: Rounding = :nearest_even,
+) -> Rounded<Float> fails Undefined {
+  if @is_zero() and divisor.is_zero() { fail :zero_over_zero }
+  if @is_infinite() and divisor.is_infinite() { fail :infinity_over_infinity }
+
+  bits = precision else max(@precision, divisor.precision)
+  is_negative = @is_negative != divisor.is_negative
+  :finite(a) = @magnitude else return exactly(is_negative, :infinite, bits)
+  :finite(b) = divisor.magnitude else return exactly(is_negative, :finite(Dyadic.zero()), bits)
+  if b.is_zero() { return exactly(is_negative, :infinite, bits) }
+  round_once(is_negative, products.quotient(a, b, bits), bits, rounding)
+}
+
+fn Magnitude.times(self, other: Magnitude) -> Magnitude fails Undefined {
+  if self is :finite(a) and other is :finite(b) { return :finite(products.product(a, b)) }
+  if @is_zero() or other.is_zero() { fail :zero_times_infinity }
+  :infinite
 }
 
 fn signed_sum(
