@@ -11,6 +11,7 @@ pub table Undefined       | message: Str {
   zero_times_infinity     | "zero times infinity is undefined"
   zero_over_zero          | "zero divided by zero is undefined"
   infinity_over_infinity  | "infinity divided by infinity is undefined"
+  root_of_negative        | "a negative number has no square root"
 }
 
 pub Undefined is Shown {
@@ -84,6 +85,19 @@ pub fn Float.div(
   :finite(b) = divisor.magnitude else return exactly(is_negative, :finite(Dyadic.zero()), bits)
   if b.is_zero() { return exactly(is_negative, :infinite, bits) }
   round_once(is_negative, products.quotient(a, b, bits), bits, rounding)
+}
+
+// Returns the square root. As in IEEE 754, that of -0 is -0.
+pub fn Float.sqrt(
+  self,
+  precision: Precision? = none,
+  rounding: Rounding = :nearest_even,
+) -> Rounded<Float> fails Undefined {
+  if @is_negative and not @is_zero() { fail :root_of_negative }
+
+  bits = precision else @precision
+  :finite(number) = @magnitude else return exactly(false, :infinite, bits)
+  round_once(@is_negative, roots.square_root(number, bits), bits, rounding)
 }
 
 fn Magnitude.times(self, other: Magnitude) -> Magnitude fails Undefined {
