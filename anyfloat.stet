@@ -10,6 +10,7 @@ part arithmetic
 import big { Integer, Nat }
 import ./core/dyadic { Dyadic, Truncated }
 import ./core/products
+import ./core/remainders
 import ./core/roots
 import ./core/rounding as round
 import ./core/sums

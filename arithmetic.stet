@@ -12,6 +12,8 @@ pub table Undefined       | message: Str {
   zero_over_zero          | "zero divided by zero is undefined"
   infinity_over_infinity  | "infinity divided by infinity is undefined"
   root_of_negative        | "a negative number has no square root"
+  remainder_of_infinity   | "an infinity has no remainder"
+  remainder_by_zero       | "a division by zero has no remainder"
 }
 
 pub Undefined is Shown {
@@ -85,6 +87,39 @@ pub fn Float.div(
   :finite(b) = divisor.magnitude else return exactly(is_negative, :finite(Dyadic.zero()), bits)
   if b.is_zero() { return exactly(is_negative, :infinite, bits) }
   round_once(is_negative, products.quotient(a, b, bits), bits, rounding)
+}
+
+// Returns self - n * divisor, where n is the quotient rounded toward zero to a whole number, like
+// C's fmod. It has this value's sign, and is exact at the default precision unless it underflows.
+pub fn Float.rem(
+  self,
+  divisor: Float,
+  precision: Precision? = none,
+  rounding: Rounding = :nearest_even,
+) -> Rounded<Float> fails Undefined {
+  :finite(a) = @magnitude else fail :remainder_of_infinity
+  if divisor.is_zero() { fail :remainder_by_zero }
+
+  bits = precision else max(@precision, divisor.precision)
+  :finite(b) = divisor.magnitude else return @with_precision(bits, rounding)
+  round_once(@is_negative, Truncated { kept: remainders.remainder(a, b) }, bits, rounding)
+}
+
+// Like `rem`, but n is the whole number nearest to the quotient, with ties going to even. This is
+// IEEE 754's remainder. A zero has this value's sign.
+pub fn Float.rem_nearest(
+  self,
+  divisor: Float,
+  precision: Precision? = none,
+  rounding: Rounding = :nearest_even,
+) -> Rounded<Float> fails Undefined {
+  :finite(a) = @magnitude else fail :remainder_of_infinity
+  if divisor.is_zero() { fail :remainder_by_zero }
+
+  bits = precision else max(@precision, divisor.precision)
+  :finite(b) = divisor.magnitude else return @with_precision(bits, rounding)
+  offset = remainders.nearest_remainder(a, b)
+  round_once(@is_negative != offset.is_below, Truncated { kept: offset.distance }, bits, rounding)
 }
 
 // Returns the square root. As in IEEE 754, that of -0 is -0.
