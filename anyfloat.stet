@@ -5,7 +5,7 @@
 
 pub module
 
-part arithmetic
+part arithmetic, machine
 
 import big { Integer, Nat }
 import ./core/dyadic { Dyadic, Truncated }
@@ -148,11 +148,11 @@ fn round_once(
 
 // An infinity, or the largest finite value if the direction is toward zero.
 fn overflow(is_negative: Bool, precision: Precision, rounding: Rounding) -> Rounded<Float> {
-  is_outward = round.goes_outward(rounding, is_negative, is_odd: true, dropped: :over_half)
-  magnitude: Magnitude = if is_outward { :infinite } else { :finite(largest(precision)) }
+  is_infinite = round.overflows_to_infinity(rounding, is_negative)
+  magnitude: Magnitude = if is_infinite { :infinite } else { :finite(largest(precision)) }
   Rounded {
     value: Float { precision, is_negative, magnitude },
-    accuracy: round.inexact(is_negative, is_outward),
+    accuracy: round.inexact(is_negative, is_infinite),
   }
 }
 

@@ -14,6 +14,7 @@ pub table Undefined       | message: Str {
   root_of_negative        | "a negative number has no square root"
   remainder_of_infinity   | "an infinity has no remainder"
   remainder_by_zero       | "a division by zero has no remainder"
+  not_a_number            | "a NaN has no value"
 }
 
 pub Undefined is Shown {

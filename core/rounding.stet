@@ -33,6 +33,11 @@ pub fn goes_outward(rounding: Rounding, is_negative: Bool, is_odd: Bool, dropped
   }
 }
 
+// Whether an answer that's too large becomes an infinity, and not the largest finite value.
+pub fn overflows_to_infinity(rounding: Rounding, is_negative: Bool) -> Bool {
+  goes_outward(rounding, is_negative, is_odd: true, dropped: :over_half)
+}
+
 // The note for a result that isn't exact, and is either further from zero than the truth or nearer.
 pub fn inexact(is_negative: Bool, went_outward: Bool) -> Accuracy {
   if went_outward == is_negative { :rounded_down } else { :rounded_up }
