@@ -5,14 +5,16 @@
 
 pub module
 
-part arithmetic, machine
+part arithmetic, machine, text
 
 import big { Integer, Nat }
 import ./core/dyadic { Dyadic, Truncated }
+import ./core/numerals
 import ./core/products
 import ./core/remainders
 import ./core/roots
 import ./core/rounding as round
+import ./core/scaling
 import ./core/sums
 
 pub type Rounding = round.Rounding

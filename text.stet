@@ -1,0 +1,28 @@
+// Conversions to and from decimal text.
+
+part of anyfloat
+
+// The text given to `Float.parse` isn't a number.
+pub data InvalidNumber {}
+
+pub InvalidNumber is Shown {
+  fn text(self) -> LogLine { "expected a decimal number, such as -1.5e30 or inf" }
+}
+
+// Reads a decimal number such as "-12", ".5" or "6.02e23", and rounds it once. It may have any
+// number of digits, and any exponent. "inf" and "infinity" are read in either case.
+pub fn Float.parse(
+  text: Str,
+  precision: Precision,
+  rounding: Rounding = :nearest_even,
+) -> Rounded<Float> fails InvalidNumber {
+  (is_negative, unsigned) = numerals.split_sign(text)
+  if unsigned.equals_no_case_ascii("inf") or unsigned.equals_no_case_ascii("infinity") {
+    return exactly(is_negative, :infinite, precision)
+  }
+
+  numeral = numerals.read_unsigned(unsigned) else fail InvalidNumber {}
+  digits = Dyadic { mantissa: numeral.digits, exponent: 0 }
+  answer = scaling.times_power_of_ten(digits, numeral.tens, precision)
+  round_once(is_negative, answer, precision, rounding)
+}
