@@ -8,6 +8,7 @@ pub module
 part arithmetic, machine, text
 
 import big { Integer, Nat }
+import ./core/digits
 import ./core/dyadic { Dyadic, Truncated }
 import ./core/numerals
 import ./core/products

@@ -26,3 +26,19 @@ pub fn Float.parse(
   answer = scaling.times_power_of_ten(digits, numeral.tens, precision)
   round_once(is_negative, answer, precision, rounding)
 }
+
+// Rounds once to this many significant digits, and writes them as in "-1.250e-3". An infinity is
+// "inf" or "-inf".
+pub fn Float.to_decimal(
+  self,
+  count: Precision,
+  rounding: Rounding = :nearest_even,
+) -> Rounded<Text> {
+  :finite(number) = @magnitude else return Rounded { value: @signed("inf"), accuracy: :exact }
+  Rounded { value, accuracy } = digits.rounded(@is_negative, number, count, rounding)
+  Rounded { value: @signed(value.scientific()), accuracy }
+}
+
+fn Float.signed(self, unsigned: Str) -> Text {
+  if @is_negative { "-{unsigned}" } else { unsigned }
+}
