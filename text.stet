@@ -39,6 +39,14 @@ pub fn Float.to_decimal(
   Rounded { value: @signed(value.scientific()), accuracy }
 }
 
+// A value prints as the fewest digits that `parse` reads back as that value, at its precision.
+pub Float is Shown {
+  fn text(self) -> Text {
+    :finite(number) = @magnitude else return @signed("inf")
+    @signed(digits.shortest(number, @precision).compact())
+  }
+}
+
 fn Float.signed(self, unsigned: Str) -> Text {
   if @is_negative { "-{unsigned}" } else { unsigned }
 }

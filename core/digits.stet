@@ -1,7 +1,7 @@
 // Works out the decimal digits of a magnitude, and lays them out.
 
 import big { Nat }
-import ./dyadic { Dyadic }
+import ./dyadic { Dyadic, Truncated }
 import ./rounding as round { Dropped, Rounded, Rounding }
 import ./scaling { Tens, times_power_of_ten }
 
@@ -25,6 +25,70 @@ pub fn rounded(
   grid = Grid.under(number, count)
   Rounded { value, accuracy } = grid.measure(number).rounded(is_negative, count, rounding)
   Rounded { value: grid.digits(value, count), accuracy }
+}
+
+// The fewest digits that round back to the number at this precision. If there are several such
+// texts, it's the nearest.
+pub fn shortest(number: Dyadic, precision: Size) -> Digits {
+  if number.is_zero() { return Digits { text: "0", exponent: 0 } }
+
+  // Four bits for each digit of the exact decimal already rule out every shorter text, so more
+  // would only take longer.
+  bits = min(precision, 4 * (number.mantissa.bit_length() + number.exponent.abs() + 1))
+  grid = Grid.under(number, bits / 3 + 2)
+  (too_low, highest) = rounding_interval(number, bits, grid)
+  count = shared_digits(too_low, highest) + 1
+
+  // Some text of that length is in the interval, so one of the number's two neighbors is.
+  measure = grid.measure(number)
+  for rounding in [Rounding.nearest_even, :away_from_zero, :toward_zero] {
+    steps = measure.rounded(false, count, rounding).value
+    if steps.compare(too_low) > 0 and steps.compare(highest) <= 0 {
+      return grid.digits(steps, count)
+    }
+  }
+
+  panic("neither neighbor reads back")
+}
+
+// The steps that round to the number are above the first of these, and at most the second.
+fn rounding_interval(number: Dyadic, bits: Size, grid: Grid) -> (Nat, Nat) {
+  // Below a power of two, floats are twice as dense.
+  half_step = Dyadic { mantissa: Nat.from_u64(1), exponent: number.top() - bits - 1 }
+  is_power_of_two = number.mantissa.count_ones() == 1
+  low = number.sub(Dyadic { ..half_step, exponent: half_step.exponent - Int(is_power_of_two) })
+  high = number.add(half_step)
+  (
+    grid.measure(low).last_step(is_inclusive: not rounds_to(low, bits, number)),
+    grid.measure(high).last_step(is_inclusive: rounds_to(high, bits, number)),
+  )
+}
+
+fn rounds_to(kept: Dyadic, bits: Size, number: Dyadic) -> Bool {
+  round.to_bits(false, Truncated { kept }, bits, :nearest_even).value.compare(number) == 0
+}
+
+// How many leading digits two different numbers have in common, place for place.
+fn shared_digits(lower: Nat, higher: Nat) -> Size {
+  high = higher.decimal()
+  low = lower.decimal().pad_start(high.size, '0')
+  var count = 0
+  while low[count] == high[count] { count += 1 }
+  count
+}
+
+// As in "1500" or "0.0015", or in scientific form outside 1e-6..1e21, as JavaScript does.
+pub fn Digits.compact(self) -> Text {
+  whole_size = @exponent + 1
+  if not -6 <= @exponent < 21 {
+    @scientific()
+  } else if whole_size <= 0 {
+    "0.{"0".repeat(-whole_size)}{@text}"
+  } else if whole_size < @text.size {
+    "{@text[..whole_size]}.{@text[whole_size..]}"
+  } else {
+    @text.pad_end(whole_size, '0')
+  }
 }
 
 // As in "1.50e-3".
@@ -54,6 +118,12 @@ fn Grid.measure(self, number: Dyadic) -> Measure {
 fn Grid.digits(self, steps: Nat, count: Size) -> Digits {
   text = steps.decimal()
   Digits { text: text[..count], exponent: @tens + text.size - 1 }
+}
+
+// The last step that's below the number, or at it if that's included.
+fn Measure.last_step(self, is_inclusive: Bool) -> Nat {
+  if @has_more or is_inclusive { return @steps }
+  @steps.checked_sub(Nat.from_u64(1)) else panic("the number is positive")
 }
 
 // Rounds the steps so that only zeros follow their first `count` digits.

@@ -1,8 +1,8 @@
-import anyfloat { Accuracy, Float, Rounding }
+import anyfloat { Accuracy, Float, Rounding, exponent_limit, max_precision }
 import big { Integer }
 import random
 import ./model { Fraction, fraction, power, whole }
-import ./samples { random_float }
+import ./samples { float, random_float, spelled }
 
 fn in_digits(text: Str, count: Int, rounding: Rounding) -> (Text, Accuracy) {
   written = Float.parse(text, 100).value.to_decimal(count, rounding)
@@ -38,5 +38,67 @@ test "digits agree with the model" (seed: u64, rounding: Rounding) {
     expected = model.rounded(:ratio(fraction(x)), 10, count, rounding)
     expect value_of(written.value).compare(expected.value) == 0
     expect written.accuracy == expected.accuracy
+  }
+}
+
+fn shown(text: Str, precision: Int) -> Text { "{Float.parse(text, precision).value}" }
+
+test shown {
+  "0.1", 200                   => "0.1"
+  "-1500", 53                  => "-1500"
+  "12.50", 53                  => "12.5"
+  "0.0000015", 53              => "0.0000015"
+  "0.00000015", 53             => "1.5e-7"
+  "1e20", 53                   => "100000000000000000000"
+  "1e21", 53                   => "1e21"
+  "1e23", 53                   => "1e23"
+  "3.14159265358979323846", 24 => "3.1415927"
+  "8", 1                       => "8"
+  "-0", 8                      => "-0"
+  "inf", 8                     => "inf"
+}
+
+expect "{float(3, -1, max_precision)}" == "1.5"
+
+fn reads_back(decimal: Fraction, x: Float) -> Bool {
+  model.rounded(:ratio(decimal), 2, x.precision, :nearest_even).value.compare(fraction(x)) == 0
+}
+
+fn expect_shortest(x: Float) {
+  text = "{x}"
+  expect reads_back(value_of(text), x)
+  expect spelled(Float.parse(text, x.precision).value) == spelled(x)
+
+  count = text.cut('e').0.replace(".", "").trim_chars(ascii_set("-0")).size
+  nearest = model.rounded(:ratio(fraction(x)), 10, count, :nearest_even).value
+  expect value_of(text).compare(nearest) == 0 or not reads_back(nearest, x)
+  if count <= 1 { return }
+  for rounding in [Rounding.toward_zero, :away_from_zero] {
+    expect not reads_back(model.rounded(:ratio(fraction(x)), 10, count - 1, rounding).value, x)
+  }
+}
+
+test "every small value prints as the shortest text that reads back" {
+  bits = each(1, 2, 3, 4, 6, 90)
+  for exponent in -12..14 {
+    for mantissa in 1..1 << min(bits, 4) { expect_shortest(float(mantissa, exponent, bits)) }
+  }
+}
+
+test "any value prints as the shortest text that reads back" (seed: u64) {
+  var rng = random.new(seed)
+  for _ in 0..3 { expect_shortest(random_float(edit rng)) }
+}
+
+test "at 53 bits, the digits are those of an F64" (bits: u64) {
+  number = F64.from_bits(bits | 1 << 52)
+  if not number.is_finite() { return }
+  expect value_of("{Float.from_f64(number).value}").compare(value_of("{number}")) == 0
+}
+
+test "the smallest and largest values read back" {
+  bits = each(1, 2, 62)
+  for x in [float(1, -exponent_limit, bits), float((1 << bits) - 1, exponent_limit - bits, bits)] {
+    expect spelled(Float.parse("{x}", bits).value) == spelled(x)
   }
 }
