@@ -1,0 +1,132 @@
+#!/usr/bin/env python3
+"""Compares the package with MPFR on random calls, many of them at the ends of the exponent's range.
+
+Usage: test/mpfr.py [CALLS [SEED]]. It's skipped on a machine that doesn't have MPFR.
+"""
+import ctypes.util
+import os
+import random
+import struct
+import subprocess
+import sys
+from ctypes import byref, c_double, c_int, c_long, c_size_t, c_void_p, create_string_buffer
+
+LIMIT = 1 << 60
+
+# In MPFR's order. Its arithmetic has no nearest_away, which only the model tests.
+DIRECTIONS = ["nearest_even", "toward_zero", "toward_positive", "toward_negative", "away_from_zero"]
+
+# Each operation's name in MPFR, and how many operands it has.
+OPERATIONS = {
+    "with_precision": ("set", 1), "add": ("add", 2), "sub": ("sub", 2), "mul": ("mul", 2),
+    "div": ("div", 2), "rem": ("fmod", 2), "rem_nearest": ("remainder", 2), "sqrt": ("sqrt", 1),
+    "mul_add": ("fma", 3),
+}
+
+
+class Number(ctypes.Structure):
+    _fields_ = [("precision", c_long), ("sign", c_int), ("exponent", c_long), ("limbs", c_void_p)]
+
+    def __init__(self, precision):
+        mpfr.mpfr_init2(byref(self), c_long(precision))
+
+    def __del__(self):
+        mpfr.mpfr_clear(byref(self))
+
+    def read(self, text, base, direction):
+        return mpfr.mpfr_strtofr(byref(self), text.encode(), None, base, direction)
+
+    def digits(self, base, count, direction):
+        text, top = create_string_buffer(count + 8), c_long()
+        mpfr.mpfr_get_str(text, byref(top), base, c_size_t(count), byref(self), direction)
+        return text.value.decode().lstrip("-"), top.value
+
+    def prefix(self):
+        return "-" if self.sign < 0 else ""
+
+    def __str__(self):
+        if mpfr.mpfr_inf_p(byref(self)):
+            return self.prefix() + "inf"
+        digits, top = self.digits(2, self.precision, 0)
+        digits = digits.rstrip("0")
+        return self.prefix() + (f"{int(digits, 2)}p{top - len(digits)}" if digits else "0p0")
+
+
+def note(order):
+    return "exact" if order == 0 else "rounded_up" if order > 0 else "rounded_down"
+
+
+def random_precision():
+    return random.choice([
+        random.randint(1, 6), 64 * random.randint(1, 4) + random.randint(-2, 2),
+        random.randint(1, 300), random.randint(1, random.choice([60, 60, 5000]))])
+
+
+def random_operand(has_specials=True):
+    x = Number(random_precision())
+    sign, bits, longest_run = random.choice("+-"), "", random.choice([3, x.precision])
+    while len(bits) < x.precision:
+        bits += "1" * random.randint(1, longest_run) + "0" * random.randint(1, longest_run)
+    center = random.choice([0] * 6 + [LIMIT, -LIMIT, -LIMIT, LIMIT // 2, -LIMIT // 2, 1024, -1074])
+    spread = random.choice([1, 1, 4, 70, 600, LIMIT])
+    top = max(1 - LIMIT, min(LIMIT, center + random.randint(-spread, spread)))
+    is_special = has_specials and random.random() < 0.1
+    x.read(sign + (random.choice(["0", "@inf@"]) if is_special else f"0.{bits}e{top}"), 2, 1)
+    return x
+
+
+def random_call():
+    """Returns a line for the driver, and MPFR's answer to it."""
+    operation = random.choice([*OPERATIONS, "parse", "to_decimal", "to_f64"])
+    result, direction = Number(random_precision()), random.randrange(len(DIRECTIONS))
+    start = f"{operation} {result.precision} {DIRECTIONS[direction]}"
+    if operation == "parse":
+        last_ten = 347063955532709821  # The first power of ten above 2^LIMIT.
+        tens = random.choice([0, 400, last_ten, random.randrange(LIMIT)]) * random.choice([1, -1])
+        text = f"{random.choice('+-')}.{random.getrandbits(random_precision())}"
+        text += f"e{tens + random.randint(-2, 2)}"
+        order = result.read(text, 10, direction)
+        return f"{start} {text}", f"{result} {note(order)}"
+    if operation == "to_decimal":
+        x = random_operand(has_specials=False)
+        chosen, up, down = (x.digits(10, result.precision, each) for each in (direction, 2, 3))
+        digits, top = chosen
+        text = f"{x.prefix()}{digits[0]}.{digits[1:]}".rstrip(".") + f"e{top - 1}"
+        return f"{start} {x}/{x.precision}", f"{text} {note((chosen == up) - (chosen == down))}"
+    if operation == "to_f64":
+        x = random_operand()
+        number = mpfr.mpfr_get_d(byref(x), direction)
+        [bits] = struct.unpack("Q", struct.pack("d", number))
+        order = -mpfr.mpfr_cmp_d(byref(x), c_double(number))
+        return f"{start} {x}/{x.precision}", f"{bits} {note(order)}"
+    name, count = OPERATIONS[operation]
+    operands = [random_operand() for _ in range(count)]
+    order = getattr(mpfr, "mpfr_" + name)(byref(result), *map(byref, operands), direction)
+    line = start + "".join(f" {x}/{x.precision}" for x in operands)
+    return line, "undefined" if mpfr.mpfr_nan_p(byref(result)) else f"{result} {note(order)}"
+
+
+def main(count=30_000, seed=1):
+    random.seed(seed)
+    calls = [random_call() for _ in range(count)]
+    subprocess.run(["stet", "build", "tools/driver.stet", "-o", "tmp/driver"], check=True)
+    lines = "".join(line + "\n" for line, _ in calls)
+    answers = subprocess.check_output(["tmp/driver"], input=lines, text=True).splitlines()
+    wrong = [(*call, got) for call, got in zip(calls, answers, strict=True) if got != call[1]]
+    for line, expected, got in wrong[:5]:
+        print(f"{line}\n  MPFR:     {expected}\n  anyfloat: {got}")
+    print(f"{len(wrong)} of {count} answers differ from MPFR's")
+    return 1 if wrong else 0
+
+
+library = ctypes.util.find_library("mpfr")
+if library is None:
+    with open(os.environ.get("SKIP_FILE", "/dev/stderr"), "w") as skip:
+        skip.write("MPFR isn't installed\n")
+    sys.exit(0)
+
+mpfr = ctypes.CDLL(library)
+mpfr.mpfr_get_d.restype = c_double
+mpfr.mpfr_set_emin(c_long(1 - LIMIT))
+mpfr.mpfr_set_emax(c_long(LIMIT))
+sys.exit(main(*map(int, sys.argv[1:])))

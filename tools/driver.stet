@@ -1,0 +1,74 @@
+// Runs one call for each line of its input, so that test/mpfr.py can compare the answers.
+//
+// A line is an operation, a precision, a direction and the operands, as in
+// "add 53 nearest_even 3p-1/2 -inf/8". There 3p-1/2 is 3 * 2^-1, with two bits of precision.
+
+import anyfloat { Float, Precision, Rounded, Rounding, Undefined }
+import big { Integer }
+import io
+
+fn read_precision(word: Str) -> Precision? { Precision.of(try word.to_int()) }
+
+fn read_operand(word: Str) -> Float? {
+  if word.strip_prefix("-") is some(rest) { return (try read_unsigned(rest)).neg() }
+  read_unsigned(word)
+}
+
+fn read_unsigned(word: Str) -> Float? {
+  (number, bits) = word.cut('/')
+  precision = try read_precision(try bits)
+  if number == "inf" { return Float.infinity(precision) }
+  (digits, power) = number.cut('p')
+  mantissa = try Integer.parse_decimal(digits, digits.size)
+  Float.from_parts(mantissa, try (try power).to_int(), precision).value
+}
+
+fn written(result: Rounded<Float>) -> Text {
+  sign = if result.value.is_negative { "-" } else { "" }
+  parts = result.value.abs().parts() else return "{sign}inf {result.accuracy}"
+  "{sign}{parts.mantissa}p{parts.exponent} {result.accuracy}"
+}
+
+fn answer(line: Str) -> Text? {
+  words = line.words().list()
+  [operation, size, direction, first, ..] = words else return none
+  (bits, rounding) = (try read_precision(size), try Rounding.from_name(direction))
+  if operation == "parse" { return written(Float.parse(first, bits, rounding)) }
+
+  var operands = List<Float>()
+  for word in words[3..] { operands.push(try read_operand(word)) }
+  x = operands[0]
+  match operation {
+    "with_precision" => written(x.with_precision(bits, rounding))
+    "add" => written(x.add(operands[1], bits, rounding))
+    "sub" => written(x.sub(operands[1], bits, rounding))
+    "mul" => written(x.mul(operands[1], bits, rounding))
+    "div" => written(x.div(operands[1], bits, rounding))
+    "rem" => written(x.rem(operands[1], bits, rounding))
+    "rem_nearest" => written(x.rem_nearest(operands[1], bits, rounding))
+    "sqrt" => written(x.sqrt(bits, rounding))
+    "mul_add" => written(x.mul_add(operands[1], operands[2], bits, rounding))
+    "to_decimal" => {
+      result = x.to_decimal(bits, rounding)
+      "{result.value} {result.accuracy}"
+    }
+    "to_f64" => {
+      result = x.to_f64(rounding)
+      "{result.value.bits()} {result.accuracy}"
+    }
+    else => none
+  }
+}
+
+fn main() -> u8 {
+  input = io.read_stdin().utf8_lossy()
+  for line in input.lines() {
+    reply = answer(line) catch Undefined(_) { "undefined" }
+    Console.print(reply else {
+      Log.line("can't read {line}")
+      return 1
+    })
+  }
+
+  0
+}
