@@ -2,6 +2,7 @@
 
 import big { Nat }
 import ./dyadic { Dyadic, Exponent, Truncated }
+import ./mantissas { has_low_bits, plus_one, shifted_down }
 
 // Which of its two neighbors an answer becomes, if it can't be held exactly.
 pub type Rounding =
@@ -58,7 +59,7 @@ pub fn to_place(
 
   (whole, dropped) = drop_bits(take kept.mantissa, place - kept.exponent, has_more)
   is_outward = goes_outward(rounding, is_negative, whole.is_odd(), dropped)
-  mantissa = if is_outward { whole.add(Nat.from_u64(1)) } else { whole }
+  mantissa = if is_outward { plus_one(whole) } else { whole }
   Rounded {
     value: Dyadic { mantissa, exponent: place },
     accuracy: if dropped == :nothing { :exact } else { inexact(is_negative, is_outward) },
@@ -93,9 +94,9 @@ fn drop_bits(take mantissa: Nat, count: Int, has_more: Bool) -> (Nat, Dropped) {
     return (Nat.zero(), dropped_part(false, has_more or not mantissa.is_zero()))
   }
 
-  has_lower_bits = has_more or not mantissa.low_bits(count - 1).is_zero()
+  has_lower_bits = has_more or has_low_bits(mantissa, count - 1)
   dropped = dropped_part(mantissa.has_bit(count - 1), has_lower_bits)
-  (mantissa.shr(count), dropped)
+  (shifted_down(mantissa, count), dropped)
 }
 
 table dropped_part(has_half_bit: Bool, has_lower_bits: Bool) -> Dropped {
