@@ -1,43 +1,74 @@
 // The steps of a rounding, done on a mantissa's own limbs. With big's functions, each of them
 // would allocate.
 
-import big { Nat }
+part proofs/mantissas
+
+import big { Nat, limbs_value, place_value, power }
 
 // Whether any of the lowest `count` bits is set.
 pub fn has_low_bits(number: Nat, count: Size) -> Bool {
-  for at, limb in number.limbs {
-    if at == count / 64 { return limb % (u64(1) << (count % 64)) != 0 }
-    if limb != 0 { return true }
-  }
+  claim result == (number.value() % power(2, count) != 0)
 
-  false
+  (skipped, bits) = (count / 64, count % 64)
+  proof cut_at_bit(number.limbs, count)
+  limb = number.limbs.get(skipped) else return not number.is_zero()
+  limb % (u64(1) << bits) != 0 or number.limbs[..skipped].any(lower => lower != 0)
 }
 
 pub fn plus_one(take number: Nat) -> Nat {
+  claim result.value() == (old number).value() + 1
+
   // A carry out of the lowest limb is rare.
   if number.is_zero() or number.limbs[0] == u64.max_value() { return number.add(Nat.from_u64(1)) }
+  proof big.value_after_store(number.limbs, 0, number.limbs[0] + 1)
   number.limbs[0] += 1
   number
 }
 
 // Drops the lowest `count` bits.
 pub fn shifted_down(take number: Nat, count: Size) -> Nat {
+  claim result.value() == (old number).value() / power(2, count)
+
   (skipped, bits) = (count / 64, count % 64)
+  proof cut_at_bit(number.limbs, count)
   if skipped >= number.limbs.size { return Nat.zero() }
+
   var limbs = take number.limbs
+  spec before = limbs
   last = limbs.size - skipped - 1
   for at in 0..last {
+    invariant limbs.size == before.size
+    invariant every i in at..limbs.size { limbs[i] == before[i] }
+    invariant every i in 0..at {
+      straddles(limbs[i], before[i + skipped], before[i + skipped + 1], bits)
+    }
+
     limbs[at] = straddling(limbs[at + skipped], limbs[at + skipped + 1], bits)
   }
 
-  limbs[last] = limbs[last + skipped] >> bits
-  limbs.truncate(last + Int(limbs[last] != 0))
+  limbs[last] = straddling(limbs[last + skipped], 0, bits)
+  limbs.truncate(last + 1)
+  proof shift_divides(before[skipped..], limbs, bits)
+  trimmed(limbs)
+}
+
+fn trimmed(take limbs: List<u64>) -> Nat {
+  claim result.value() == limbs_value(old limbs)
+
+  while limbs.last() == 0 {
+    invariant limbs_value(limbs) == limbs_value(old limbs)
+
+    proof big.prefix_value_step(limbs, limbs.size - 1)
+    _ = limbs.pop()
+  }
+
   Nat { limbs }
 }
 
 // The 64 bits that begin `bits` bits into the lower of two limbs.
 fn straddling(low: u64, high: u64, bits: Int) -> u64 {
   require 0 <= bits < 64
+  claim straddles(result, low, high, bits) by { cases bits }
 
   // The shift is made in two steps, since a single one can't be by 64.
   (low >> bits) | ((high <<% 1) <<% (63 - bits))
