@@ -1,6 +1,9 @@
 // Unsigned binary fractions, which have no precision of their own.
 
-import big { Nat }
+part proofs/dyadic
+
+import big { Nat, bit_size, power }
+import ./grains { Truth, top_of, two_to }
 
 // This has room for the exponent of a product or a quotient of two floats, and the difference of
 // any two fits in an Int.
@@ -13,6 +16,27 @@ pub data Dyadic { mantissa: Nat, exponent: Exponent }
 // than one in the last place of its mantissa.
 pub data Truncated { kept: Dyadic, has_more: Bool = false }
 
+// The number, in grains.
+pub spec fn Dyadic.value(self) -> Int {
+  claim result >= 0 and (result == 0) == (@mantissa.value() == 0)
+
+  @mantissa.value() * two_to(@exponent)
+}
+
+// How many bits the mantissa has.
+pub spec fn Dyadic.width(self) -> Int { bit_size(@mantissa.value()) }
+
+// Whether these really are the leading bits of that answer.
+pub spec fn Truncated.leads(self, truth: Truth) -> Bool {
+  @kept.value() <= truth.grains < @kept.value() + two_to(@kept.exponent)
+    and @has_more == (truth.versus(@kept.value()) != 0)
+}
+
+// Whether there are enough of them to round to so many bits.
+pub spec fn Truncated.suffices_for(self, bits: Int) -> Bool {
+  not @has_more or @kept.width() > bits
+}
+
 pub fn Dyadic.zero() -> Dyadic { Dyadic { mantissa: Nat.zero(), exponent: 0 } }
 
 pub fn Dyadic.is_zero(self) -> Bool { @mantissa.is_zero() }
@@ -24,12 +48,28 @@ pub fn Dyadic.top(self) -> Int { @exponent + @mantissa.bit_length() }
 // callers deal with wide gaps first.
 pub fn Dyadic.mantissa_at(self, exponent: Exponent) -> Nat {
   require exponent <= @exponent
+  claim result.value() * two_to(exponent) == @value()
+  claim @value() == 0 or bit_size(result.value()) == @width() + @exponent - exponent
+
+  proof grains.two_to_splits(@exponent, exponent)
+  proof if @value() > 0 {
+    grains.size_after_shift(@mantissa.value(), @exponent - exponent)
+  }
 
   @mantissa.shl(@exponent - exponent)
 }
 
 // Returns -1, 0 or 1, as this number is less than, equal to or greater than the other.
 pub fn Dyadic.compare(self, other: Dyadic) -> Int {
+  claim result == Truth { grains: @value() }.versus(other.value())
+
+  proof {
+    @is_below_top(other.top())
+    @is_below_top(@top())
+    other.is_below_top(@top())
+    other.is_below_top(other.top())
+  }
+
   if @is_zero() or other.is_zero() or @exponent == other.exponent {
     @mantissa.compare(other.mantissa)
   } else if @top() != other.top() {
@@ -43,6 +83,9 @@ pub fn Dyadic.compare(self, other: Dyadic) -> Int {
 
 // The exact sum, whose size grows with the gap between the exponents.
 pub fn Dyadic.add(self, other: Dyadic) -> Dyadic {
+  claim result.value() == @value() + other.value()
+  claim result.exponent == min(@exponent, other.exponent)
+
   mantissa = if @exponent == other.exponent {
     @mantissa.add(other.mantissa)
   } else if @exponent > other.exponent {
@@ -56,6 +99,9 @@ pub fn Dyadic.add(self, other: Dyadic) -> Dyadic {
 
 // The exact difference, whose size also grows with the gap. The other number can't be greater.
 pub fn Dyadic.sub(self, other: Dyadic) -> Dyadic {
+  claim result.value() == @value() - other.value()
+  claim result.exponent == min(@exponent, other.exponent)
+
   difference = if @exponent == other.exponent {
     @mantissa.checked_sub(other.mantissa)
   } else if @exponent > other.exponent {

@@ -1,0 +1,82 @@
+// The unit that claims measure numbers in. Nothing here is compiled.
+//
+// A claim has whole numbers of any size, but no fractions. So it counts *grains* of 2^-(2^62).
+// Every float is a whole number of grains, and so is the product of two, or the point between them.
+
+import big { bit_size, power }
+
+pub const grain_place = -(1 << 62)
+
+// 2^place, in grains.
+pub spec fn two_to(place: Int) -> Int {
+  opaque
+
+  claim result > 0
+
+  power(2, place - grain_place)
+}
+
+// The place just above the highest bit of so many grains.
+pub spec fn top_of(grains: Int) -> Int { bit_size(grains) + grain_place }
+
+// The magnitude of a true answer: its whole grains, and whether a part of one is left over.
+pub spec data Truth { grains: Int, has_fraction: Bool = false }
+
+// -1, 0 or 1, as the answer is less than, equal to or greater than so many grains.
+pub spec fn Truth.versus(self, grains: Int) -> Int {
+  if @grains < grains { -1 } else if @grains == grains and not @has_fraction { 0 } else { 1 }
+}
+
+pub proof fn two_to_splits(high: Int, low: Int) {
+  require grain_place <= low <= high
+  claim two_to(high) == power(2, high - low) * two_to(low)
+
+  unfold two_to(high)
+  unfold two_to(low)
+  big.exponents_add(2, high - low, low - grain_place)
+}
+
+pub proof fn two_to_doubles(place: Int) {
+  require grain_place < place
+  claim two_to(place) == 2 * two_to(place - 1)
+
+  two_to_splits(place, place - 1)
+}
+
+pub proof fn two_to_grows(low: Int, high: Int) {
+  claim if low <= high { two_to(low) <= two_to(high) }
+
+  unfold two_to(high)
+  unfold two_to(low)
+  if low <= high {
+    big.power_of_two_is_monotonic(low - grain_place, high - grain_place)
+  }
+}
+
+// A number is below a power of two just when its highest bit is.
+pub proof fn top_decides(grains: Int, place: Int) {
+  require grains >= 0, place >= grain_place
+  claim (grains < two_to(place)) == (top_of(grains) <= place)
+
+  unfold two_to(place)
+  size_decides(grains, place - grain_place)
+}
+
+pub proof fn size_decides(n: Int, bits: Int) {
+  require n >= 0, bits >= 0
+  claim (n < power(2, bits)) == (bit_size(n) <= bits)
+
+  big.bit_size_upper_bound(n)
+  if n < power(2, bits) { big.bit_size_at_most(n, bits) }
+  if bit_size(n) <= bits { big.power_of_two_is_monotonic(bit_size(n), bits) }
+}
+
+pub proof fn size_after_shift(n: Int, shift: Int) {
+  require n > 0, shift >= 0
+  claim bit_size(n * power(2, shift)) == bit_size(n) + shift
+
+  if shift > 0 {
+    size_after_shift(n, shift - 1)
+    prove n * power(2, shift) == 2 * (n * power(2, shift - 1))
+  }
+}

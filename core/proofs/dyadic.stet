@@ -1,0 +1,25 @@
+part of dyadic
+
+// Anything from a number up to the next one of its form has the same highest bit.
+pub proof fn Dyadic.shares_top(self, n: Int) {
+  require 0 < @value() <= n < @value() + two_to(@exponent)
+  claim top_of(n) == @exponent + @width()
+
+  top = @exponent + @width()
+  big.bit_size_lower_bound(@mantissa.value())
+  big.bit_size_upper_bound(@mantissa.value())
+  grains.two_to_splits(top, @exponent)
+  grains.two_to_splits(top - 1, @exponent)
+  mul_monotonic(@mantissa.value() + 1, power(2, @width()), two_to(@exponent))
+  mul_monotonic(power(2, @width() - 1), @mantissa.value(), two_to(@exponent))
+  grains.top_decides(n, top)
+  grains.top_decides(n, top - 1)
+}
+
+pub proof fn Dyadic.is_below_top(self, place: Int) {
+  require place >= grains.grain_place
+  claim (@value() < two_to(place)) == (@value() == 0 or @exponent + @width() <= place)
+
+  grains.top_decides(@value(), place)
+  if @value() > 0 { @shares_top(@value()) }
+}
