@@ -1,7 +1,10 @@
 // The directions of rounding, and the one place where a number's low bits are dropped.
 
-import big { Nat }
+part proofs/rounding
+
+import big { Nat, bit_size, power }
 import ./dyadic { Dyadic, Exponent, Truncated }
+import ./grains { Truth, top_of, two_to }
 import ./mantissas { has_low_bits, plus_one, shifted_down }
 
 // Which of its two neighbors an answer becomes, if it can't be held exactly.
@@ -21,6 +24,45 @@ pub data Rounded<T> { value: T, accuracy: Accuracy }
 
 // How large the dropped digits are, beside one in the last place that's kept.
 pub type Dropped = nothing | under_half | half | over_half
+
+// The multiple of `step` that an answer's magnitude should be rounded to. Both are in grains.
+pub spec fn chosen_multiple(is_negative: Bool, truth: Truth, step: Int, rounding: Rounding) -> Int {
+  opaque
+
+  require step > 0
+
+  count = truth.grains / step
+  (inner, outer) = (count * step, count * step + step)
+  if truth.versus(inner) == 0 { return inner }
+
+  versus_middle = truth.versus(inner + step / 2)
+  match rounding {
+    :nearest_even if versus_middle == 0 and count % 2 == 0 => inner
+    :nearest_even | :nearest_away => if versus_middle < 0 { inner } else { outer }
+    :toward_zero => inner
+    :away_from_zero => outer
+    :toward_positive => if is_negative { inner } else { outer }
+    :toward_negative => if is_negative { outer } else { inner }
+  }
+}
+
+// The note that's true of a result with the answer's sign, and a magnitude of so many grains.
+pub spec fn true_note(is_negative: Bool, truth: Truth, magnitude: Int) -> Accuracy {
+  order = if is_negative { -truth.versus(magnitude) } else { truth.versus(magnitude) }
+  if order == 0 { :exact } else if order < 0 { :rounded_up } else { :rounded_down }
+}
+
+// Whether a magnitude and its note are right for an answer that's rounded to a multiple of 2^place.
+pub spec fn is_rounded_at(
+  rounded: Rounded<Dyadic>,
+  is_negative: Bool,
+  truth: Truth,
+  place: Int,
+  rounding: Rounding,
+) -> Bool {
+  rounded.value.value() == chosen_multiple(is_negative, truth, two_to(place), rounding)
+    and rounded.accuracy == true_note(is_negative, truth, rounded.value.value())
+}
 
 // Whether to add one in the last place of a magnitude, after digits were dropped from it.
 pub fn goes_outward(rounding: Rounding, is_negative: Bool, is_odd: Bool, dropped: Dropped) -> Bool {
@@ -53,6 +95,13 @@ pub fn to_place(
 ) -> Rounded<Dyadic> {
   // Without a bit below the place, there's no telling which neighbor is nearer.
   require not number.has_more or number.kept.exponent < place
+  claim result.value.exponent == max(place, (old number).kept.exponent)
+  claim if place <= (old number).kept.exponent { result.value == (old number).kept }
+  claim every truth: Truth {
+    if (old number).leads(truth) { is_rounded_at(result, is_negative, truth, place, rounding) }
+  } by {
+    bits_decide(old number, result, is_negative, truth, place, rounding)
+  }
 
   Truncated { kept, has_more } = take number
   if place <= kept.exponent { return Rounded { value: kept, accuracy: :exact } }
@@ -73,10 +122,23 @@ pub fn to_bits(
   bits: Size,
   rounding: Rounding,
 ) -> Rounded<Dyadic> {
-  require bits >= 1
+  spec top = (old number).kept.exponent + (old number).kept.width()
+
+  require bits >= 1, not number.kept.is_zero()
+  claim result.value.width() <= bits and result.value.value() >= two_to(top - 1)
+  claim every truth: Truth {
+    if (old number).leads(truth) {
+      is_rounded_at(result, is_negative, truth, top - bits, rounding)
+    }
+  }
+
+  spec example = Truth { grains: number.kept.value(), has_fraction: number.has_more }
+  prove number.leads(example)
+  proof number.kept.shares_top(example.grains)
 
   place = number.kept.top() - bits
   var rounded = to_place(is_negative, number, place, rounding)
+  proof stays_in_octave(rounded, is_negative, example, bits, rounding)
 
   // A carry out of the top leaves a power of two, which loses nothing by a shift.
   if rounded.value.mantissa.bit_length() > bits {
@@ -89,7 +151,11 @@ pub fn to_bits(
 // Drops the lowest `count` bits, which may be far more than the mantissa has.
 fn drop_bits(take mantissa: Nat, count: Int, has_more: Bool) -> (Nat, Dropped) {
   require count >= 1
+  claim result.0.value() == (old mantissa).value() / power(2, count)
+  claim result.1 == dropped_by((old mantissa).value(), count, has_more)
 
+  proof grains.size_decides(mantissa.value(), count - 1)
+  proof split_at_half(mantissa.value(), power(2, count - 1))
   if count > mantissa.bit_length() {
     return (Nat.zero(), dropped_part(false, has_more or not mantissa.is_zero()))
   }
