@@ -5,11 +5,12 @@
 
 pub module
 
-part arithmetic, machine, text
+part arithmetic, machine, meaning, text, proofs/values
 
 import big { Integer, Nat }
 import ./core/digits
 import ./core/dyadic { Dyadic, Truncated }
+import ./core/grains { Truth, top_of, two_to }
 import ./core/numerals
 import ./core/products
 import ./core/remainders
@@ -40,6 +41,7 @@ pub type Float {
   pub readonly is_negative: Bool,
   magnitude: Magnitude,
 }
+  claim if @magnitude is :finite(number) { can_hold(@precision, number) }
 
 // A mantissa isn't padded to the precision, so a short number such as 3 is cheap at any precision.
 type Magnitude = finite(Dyadic) | infinite
@@ -64,9 +66,15 @@ pub fn Float.from_parts(
   precision: Precision,
   rounding: Rounding = :nearest_even,
 ) -> Rounded<Float> {
+  claim if -2 * exponent_limit <= exponent <= 2 * exponent_limit {
+    truth = Truth { grains: (old mantissa).magnitude.value() * two_to(exponent) }
+    is_rounded(result, (old mantissa).negative, truth, precision, rounding)
+  }
+
   // Any mantissa overflows or underflows long before these bounds, so they change no result.
   bounded = exponent.clamp(-2 * exponent_limit, 2 * exponent_limit)
   kept = Dyadic { mantissa: take mantissa.magnitude, exponent: bounded }
+  prove Truncated { kept }.leads(Truth { grains: kept.value() })
   round_once(mantissa.negative, Truncated { kept }, precision, rounding)
 }
 
@@ -76,6 +84,14 @@ pub fn Float.from_int(
   precision: Precision,
   rounding: Rounding = :nearest_even,
 ) -> Rounded<Float> {
+  claim is_rounded(
+    result,
+    number < 0,
+    Truth { grains: max(number, -number) * two_to(0) },
+    precision,
+    rounding,
+  )
+
   Float.from_parts(Integer.from_int(number), 0, precision, rounding)
 }
 
@@ -95,7 +111,22 @@ pub fn Float.with_precision(
   precision: Precision,
   rounding: Rounding = :nearest_even,
 ) -> Rounded<Float> {
-  :finite(kept) = @magnitude else return exactly(@is_negative, :infinite, precision)
+  claim @is_infinite()
+    or is_rounded(result, @is_negative, Truth { grains: @unsigned() }, precision, rounding)
+
+  // Raising a value's precision never changes it.
+  claim if precision >= @precision {
+    result.accuracy == :exact
+      and result.value.precision == precision
+      and result.value.is_negative == @is_negative
+      and result.value.is_infinite() == @is_infinite()
+      and result.value.value() == @value()
+  } by {
+    if @magnitude is :finite(number) { fits_exactly(@is_negative, number, precision, rounding) }
+    unfold is_rounded(result, @is_negative, Truth { grains: @unsigned() }, precision, rounding)
+  }
+
+  :finite(kept) = @magnitude else return exact_infinity(@is_negative, precision)
   round_once(@is_negative, Truncated { kept }, precision, rounding)
 }
 
@@ -114,6 +145,8 @@ pub fn Float.abs(take self) -> Float { Float { ..self, is_negative: false } }
 // Returns -1, 0 or 1, as this value is less than, equal to or greater than the other. Precisions
 // play no part, and -0 equals +0.
 pub fn Float.compare(self, other: Float) -> Int {
+  claim @is_infinite() or other.is_infinite() or result == max(-1, min(1, @value() - other.value()))
+
   if @is_zero() and other.is_zero() { return 0 }
   order = if @is_negative == other.is_negative { @magnitude.compare(other.magnitude) } else { 1 }
   if @is_negative { -order } else { order }
@@ -133,9 +166,25 @@ fn round_once(
   precision: Precision,
   rounding: Rounding,
 ) -> Rounded<Float> {
-  if answer.kept.is_zero() {
-    return exactly(is_negative, :finite(Dyadic.zero()), precision)
+  claim every truth: Truth {
+    if (old answer).leads(truth) and (old answer).suffices_for(precision) {
+      is_rounded(result, is_negative, truth, precision, rounding)
+    }
+  } by {
+    unfold is_rounded(result, is_negative, truth, precision, rounding)
+    if (old answer).kept.value() == 0 {
+      round.stops_at_multiple(is_negative, truth, two_to(-exponent_limit), rounding, 0)
+    } else {
+      (old answer).kept.shares_top(truth.grains)
+      overflow_is_real(is_negative, truth, precision, rounding)
+    }
   }
+
+  if answer.kept.is_zero() { return exact_zero(is_negative, precision) }
+
+  spec example = Truth { grains: answer.kept.value(), has_fraction: answer.has_more }
+  prove answer.leads(example)
+  proof answer.kept.shares_top(example.grains)
 
   // An answer below the smallest value goes straight to that or to zero. Rounding it to the
   // precision first would round it twice.
@@ -143,6 +192,13 @@ fn round_once(
     round.to_place(is_negative, answer, -exponent_limit, rounding)
   } else {
     round.to_bits(is_negative, answer, precision, rounding)
+  }
+
+  proof value.is_below_top(exponent_limit)
+  proof if top_of(example.grains) <= -exponent_limit {
+    underflow_is_short(Rounded { value, accuracy }, is_negative, example, rounding)
+  } else {
+    value.is_below_top(top_of(example.grains) - 1)
   }
 
   if value.top() > exponent_limit { return overflow(is_negative, precision, rounding) }
@@ -160,10 +216,19 @@ fn overflow(is_negative: Bool, precision: Precision, rounding: Rounding) -> Roun
 }
 
 fn largest(precision: Precision) -> Dyadic {
+  claim can_hold(precision, result)
+  claim result.value() == two_to(exponent_limit) - two_to(exponent_limit - precision)
+
+  proof grains.two_to_splits(exponent_limit, exponent_limit - precision)
+  proof grains.size_decides(big.power(2, precision) - 1, precision)
   all_ones = Integer.from_int(1).shl(precision).sub_int(1)
   Dyadic { mantissa: all_ones.magnitude, exponent: exponent_limit - precision }
 }
 
-fn exactly(is_negative: Bool, take magnitude: Magnitude, precision: Precision) -> Rounded<Float> {
-  Rounded { value: Float { precision, is_negative, magnitude }, accuracy: :exact }
+fn exact_zero(is_negative: Bool, precision: Precision) -> Rounded<Float> {
+  Rounded { value: Float { ..Float.zero(precision), is_negative }, accuracy: :exact }
+}
+
+fn exact_infinity(is_negative: Bool, precision: Precision) -> Rounded<Float> {
+  Rounded { value: Float { ..Float.infinity(precision), is_negative }, accuracy: :exact }
 }

@@ -54,7 +54,7 @@ pub fn Float.mul(
   is_negative = @is_negative != other.is_negative
   match take @magnitude.times(other.magnitude) {
     :finite(kept) => round_once(is_negative, Truncated { kept }, bits, rounding)
-    :infinite => exactly(is_negative, :infinite, bits)
+    :infinite => exact_infinity(is_negative, bits)
   }
 }
 
@@ -84,9 +84,9 @@ pub fn Float.div(
 
   bits = precision else max(@precision, divisor.precision)
   is_negative = @is_negative != divisor.is_negative
-  :finite(a) = @magnitude else return exactly(is_negative, :infinite, bits)
-  :finite(b) = divisor.magnitude else return exactly(is_negative, :finite(Dyadic.zero()), bits)
-  if b.is_zero() { return exactly(is_negative, :infinite, bits) }
+  :finite(a) = @magnitude else return exact_infinity(is_negative, bits)
+  :finite(b) = divisor.magnitude else return exact_zero(is_negative, bits)
+  if b.is_zero() { return exact_infinity(is_negative, bits) }
   round_once(is_negative, products.quotient(a, b, bits), bits, rounding)
 }
 
@@ -132,7 +132,7 @@ pub fn Float.sqrt(
   if @is_negative and not @is_zero() { fail :root_of_negative }
 
   bits = precision else @precision
-  :finite(number) = @magnitude else return exactly(false, :infinite, bits)
+  :finite(number) = @magnitude else return exact_infinity(false, bits)
   round_once(@is_negative, roots.square_root(number, bits), bits, rounding)
 }
 
@@ -152,15 +152,15 @@ fn signed_sum(
 ) -> Rounded<Float> fails Undefined {
   signs_agree = is_left_negative == is_right_negative
   if left is :infinite and right is :infinite and not signs_agree { fail :infinity_minus_infinity }
-  :finite(a) = left else return exactly(is_left_negative, :infinite, bits)
-  :finite(b) = right else return exactly(is_right_negative, :infinite, bits)
+  :finite(a) = left else return exact_infinity(is_left_negative, bits)
+  :finite(b) = right else return exact_infinity(is_right_negative, bits)
   if signs_agree {
     return round_once(is_left_negative, sums.sum(a, b, bits), bits, rounding)
   }
 
   match a.compare(b) {
     // As in IEEE 754, x - x is +0 in every direction but one.
-    0 => exactly(rounding == :toward_negative, :finite(Dyadic.zero()), bits)
+    0 => exact_zero(rounding == :toward_negative, bits)
     1 => round_once(is_left_negative, sums.difference(a, b, bits), bits, rounding)
     else => round_once(is_right_negative, sums.difference(b, a, bits), bits, rounding)
   }

@@ -18,7 +18,7 @@ pub fn Float.from_f64(
 ) -> Rounded<Float> fails Undefined {
   if number.is_nan() { fail :not_a_number }
   is_negative = number.bits() >> 63 == 1
-  if not number.is_finite() { return exactly(is_negative, :infinite, precision) }
+  if not number.is_finite() { return exact_infinity(is_negative, precision) }
 
   // Subnormals, whose field is 0, have the same last place as the numbers whose field is 1.
   bits = number.abs().bits()

@@ -18,7 +18,7 @@ pub fn Float.parse(
 ) -> Rounded<Float> fails InvalidNumber {
   (is_negative, unsigned) = numerals.split_sign(text)
   if unsigned.equals_no_case_ascii("inf") or unsigned.equals_no_case_ascii("infinity") {
-    return exactly(is_negative, :infinite, precision)
+    return exact_infinity(is_negative, precision)
   }
 
   numeral = numerals.read_unsigned(unsigned) else fail InvalidNumber {}

@@ -23,3 +23,12 @@ pub proof fn Dyadic.is_below_top(self, place: Int) {
   grains.top_decides(@value(), place)
   if @value() > 0 { @shares_top(@value()) }
 }
+
+pub proof fn Dyadic.is_multiple_of(self, place: Int) {
+  require @value() == 0 or grains.grain_place <= place <= @exponent
+  claim @value() % two_to(place) == 0
+
+  if @value() == 0 { return }
+  grains.two_to_splits(@exponent, place)
+  division_is_unique(@value(), two_to(place), @mantissa.value() * power(2, @exponent - place), 0)
+}

@@ -1,0 +1,59 @@
+// What the claims mean by a value, and by a correctly rounded result. Nothing here is compiled.
+// Numbers are counted in grains, which core/grains.stet explains.
+
+part of anyfloat
+
+// Whether a number has no more bits than the precision, and is within the exponent's range.
+spec fn can_hold(precision: Int, number: Dyadic) -> Bool {
+  top = number.exponent + number.width()
+  number.width() <= precision
+    and -exponent_limit <= top <= exponent_limit
+    and (top > -exponent_limit or number.value() == 0)
+}
+
+spec fn Magnitude.value(self) -> Int {
+  if self is :finite(number) { number.value() } else { 0 }
+}
+
+// A finite value's magnitude.
+spec fn Float.unsigned(self) -> Int { @magnitude.value() }
+
+// A finite value.
+spec fn Float.value(self) -> Int { with_sign(@is_negative, @unsigned()) }
+
+spec fn with_sign(is_negative: Bool, magnitude: Int) -> Int {
+  if is_negative { -magnitude } else { magnitude }
+}
+
+// The place of the last bit that a float has, near a magnitude. Below the smallest value, that's
+// the whole way to zero.
+spec fn last_place(magnitude: Int, precision: Int) -> Int {
+  if top_of(magnitude) <= -exponent_limit { -exponent_limit } else { top_of(magnitude) - precision }
+}
+
+// Whether a result is the true answer rounded once, and has the right precision, sign and note.
+spec fn is_rounded(
+  rounded: Rounded<Float>,
+  is_negative: Bool,
+  truth: Truth,
+  precision: Int,
+  rounding: Rounding,
+) -> Bool {
+  opaque
+
+  Rounded { value, accuracy } = rounded
+  if value.precision != precision or value.is_negative != is_negative { return false }
+
+  step = two_to(last_place(truth.grains, precision))
+  chosen = round.chosen_multiple(is_negative, truth, step, rounding)
+  overflows = chosen >= two_to(exponent_limit)
+  inward: Rounding = if is_negative { :toward_positive } else { :toward_negative }
+  if overflows and rounding != :toward_zero and rounding != inward {
+    return value.is_infinite() and accuracy == if is_negative { :rounded_down } else { :rounded_up }
+  }
+
+  greatest = two_to(exponent_limit) - two_to(exponent_limit - precision)
+  not value.is_infinite()
+    and value.unsigned() == (if overflows { greatest } else { chosen })
+    and accuracy == round.true_note(is_negative, truth, value.unsigned())
+}
