@@ -28,6 +28,21 @@ pub fn Float.add(
   precision: Precision? = none,
   rounding: Rounding = :nearest_even,
 ) -> Rounded<Float> fails Undefined {
+  claim if are_finite(self, other) {
+    succeeds
+      and is_rounded_whole(
+        result,
+        @value() + other.value(),
+        wanted_bits(precision, self, other),
+        rounding,
+      )
+  }
+
+  // However wide the gap, lining up the operands lengthens them only according to the precisions.
+  claim before Nat.shl(_, shift) {
+    shift <= @precision + other.precision + wanted_bits(precision, self, other) + 2
+  }
+
   bits = precision else max(@precision, other.precision)
   signed_sum(@is_negative, @magnitude, other.is_negative, other.magnitude, bits, rounding)
 }
@@ -39,6 +54,21 @@ pub fn Float.sub(
   precision: Precision? = none,
   rounding: Rounding = :nearest_even,
 ) -> Rounded<Float> fails Undefined {
+  claim if are_finite(self, other) {
+    succeeds
+      and is_rounded_whole(
+        result,
+        @value() - other.value(),
+        wanted_bits(precision, self, other),
+        rounding,
+      )
+  }
+
+  // However wide the gap, lining up the operands lengthens them only according to the precisions.
+  claim before Nat.shl(_, shift) {
+    shift <= @precision + other.precision + wanted_bits(precision, self, other) + 2
+  }
+
   bits = precision else max(@precision, other.precision)
   signed_sum(@is_negative, @magnitude, not other.is_negative, other.magnitude, bits, rounding)
 }

@@ -57,3 +57,22 @@ spec fn is_rounded(
     and value.unsigned() == (if overflows { greatest } else { chosen })
     and accuracy == round.true_note(is_negative, truth, value.unsigned())
 }
+
+// The same, for a signed answer that's a whole number of grains. If that's 0, it allows either
+// sign.
+spec fn is_rounded_whole(
+  rounded: Rounded<Float>,
+  answer: Int,
+  precision: Int,
+  rounding: Rounding,
+) -> Bool {
+  is_negative = if answer == 0 { rounded.value.is_negative } else { answer < 0 }
+  is_rounded(rounded, is_negative, Truth { grains: max(answer, -answer) }, precision, rounding)
+}
+
+spec fn are_finite(a: Float, b: Float) -> Bool { not a.is_infinite() and not b.is_infinite() }
+
+// The precision that a result should have.
+spec fn wanted_bits(precision: Precision?, a: Float, b: Float) -> Int {
+  precision else max(a.precision, b.precision)
+}

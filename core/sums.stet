@@ -3,8 +3,14 @@
 
 import big { Nat }
 import ./dyadic { Dyadic, Truncated }
+import ./grains { Truth }
 
 pub fn sum(a: Dyadic, b: Dyadic, bits: Size) -> Truncated {
+  claim result.leads(Truth { grains: a.value() + b.value() }) and result.suffices_for(bits) by {
+    a.is_below_top(result.kept.exponent)
+    b.is_below_top(result.kept.exponent)
+  }
+
   if a.is_zero() { return Truncated { kept: b } }
   if b.is_zero() { return Truncated { kept: a } }
   if b.top() <= lowest_place(a, bits) { return Truncated { kept: padded(a, bits), has_more: true } }
@@ -14,12 +20,23 @@ pub fn sum(a: Dyadic, b: Dyadic, bits: Size) -> Truncated {
 
 // The first number has to be the greater.
 pub fn difference(a: Dyadic, b: Dyadic, bits: Size) -> Truncated {
+  claim result.leads(Truth { grains: a.value() - b.value() }) and result.suffices_for(bits)
+
   if b.is_zero() { return Truncated { kept: a } }
   if b.top() > lowest_place(a, bits) { return Truncated { kept: a.sub(b) } }
 
   // b is less than one in the last place, so the answer is a little above a minus that one.
   one = Dyadic { mantissa: Nat.from_u64(1), exponent: lowest_place(a, bits) }
-  Truncated { kept: a.sub(one), has_more: true }
+  kept = a.sub(one)
+  proof {
+    b.is_below_top(one.exponent)
+    a.is_below_top(a.top() - 1)
+    kept.is_below_top(a.top() - 2)
+    grains.two_to_doubles(a.top() - 1)
+    grains.two_to_grows(one.exponent, a.top() - 2)
+  }
+
+  Truncated { kept, has_more: true }
 }
 
 // If an addend is wholly below this place, only its sign can affect the rounded sum. One spare bit
