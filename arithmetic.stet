@@ -80,6 +80,18 @@ pub fn Float.mul(
   precision: Precision? = none,
   rounding: Rounding = :nearest_even,
 ) -> Rounded<Float> fails Undefined {
+  claim if are_finite(self, other) {
+    truth = grains.true_product(@unsigned(), other.unsigned())
+    succeeds
+      and is_rounded(
+        result,
+        @is_negative != other.is_negative,
+        truth,
+        wanted_bits(precision, self, other),
+        rounding,
+      )
+  }
+
   bits = precision else max(@precision, other.precision)
   is_negative = @is_negative != other.is_negative
   match take @magnitude.times(other.magnitude) {
@@ -96,6 +108,18 @@ pub fn Float.mul_add(
   precision: Precision? = none,
   rounding: Rounding = :nearest_even,
 ) -> Rounded<Float> fails Undefined {
+  spec wanted = precision else max(wanted_bits(none, self, factor), addend.precision)
+
+  claim if are_finite(self, factor) and not addend.is_infinite() {
+    truth = grains.true_product(@unsigned(), factor.unsigned())
+    answer = with_sign(@is_negative != factor.is_negative, truth.grains) + addend.value()
+    succeeds and not truth.has_fraction and is_rounded_whole(result, answer, wanted, rounding)
+  }
+
+  claim before Nat.shl(_, shift) {
+    shift <= @precision + factor.precision + addend.precision + wanted + 2
+  }
+
   bits = precision else max(max(@precision, factor.precision), addend.precision)
   is_negative = @is_negative != factor.is_negative
   product = @magnitude.times(factor.magnitude)
@@ -109,6 +133,18 @@ pub fn Float.div(
   precision: Precision? = none,
   rounding: Rounding = :nearest_even,
 ) -> Rounded<Float> fails Undefined {
+  claim if are_finite(self, divisor) and divisor.unsigned() > 0 {
+    truth = grains.true_quotient(@unsigned(), divisor.unsigned())
+    succeeds
+      and is_rounded(
+        result,
+        @is_negative != divisor.is_negative,
+        truth,
+        wanted_bits(precision, self, divisor),
+        rounding,
+      )
+  }
+
   if @is_zero() and divisor.is_zero() { fail :zero_over_zero }
   if @is_infinite() and divisor.is_infinite() { fail :infinity_over_infinity }
 

@@ -27,6 +27,20 @@ pub spec fn Truth.versus(self, grains: Int) -> Int {
   if @grains < grains { -1 } else if @grains == grains and not @has_fraction { 0 } else { 1 }
 }
 
+pub spec fn true_product(a: Int, b: Int) -> Truth { ratio(a * b, two_to(0)) }
+
+pub spec fn true_quotient(a: Int, b: Int) -> Truth {
+  require b > 0
+
+  ratio(a * two_to(0), b)
+}
+
+spec fn ratio(dividend: Int, divisor: Int) -> Truth {
+  require divisor > 0
+
+  Truth { grains: dividend / divisor, has_fraction: dividend % divisor != 0 }
+}
+
 pub proof fn two_to_splits(high: Int, low: Int) {
   require grain_place <= low <= high
   claim two_to(high) == power(2, high - low) * two_to(low)
@@ -34,6 +48,19 @@ pub proof fn two_to_splits(high: Int, low: Int) {
   unfold two_to(high)
   unfold two_to(low)
   big.exponents_add(2, high - low, low - grain_place)
+}
+
+pub proof fn places_add(a: Int, b: Int) {
+  require a >= grain_place, b >= grain_place, a + b >= grain_place
+  claim two_to(a) * two_to(b) == two_to(a + b) * two_to(0)
+
+  if a >= 0 {
+    two_to_splits(a, 0)
+    two_to_splits(a + b, b)
+  } else {
+    two_to_splits(0, a)
+    two_to_splits(b, a + b)
+  }
 }
 
 pub proof fn two_to_doubles(place: Int) {
