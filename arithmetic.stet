@@ -195,6 +195,11 @@ pub fn Float.sqrt(
   precision: Precision? = none,
   rounding: Rounding = :nearest_even,
 ) -> Rounded<Float> fails Undefined {
+  claim if not @is_infinite() and @value() >= 0 {
+    truth = grains.true_root(@unsigned())
+    succeeds and is_rounded(result, @is_negative, truth, precision else @precision, rounding)
+  }
+
   if @is_negative and not @is_zero() { fail :root_of_negative }
 
   bits = precision else @precision

@@ -35,6 +35,19 @@ pub spec fn true_quotient(a: Int, b: Int) -> Truth {
   ratio(a * two_to(0), b)
 }
 
+pub spec fn true_root(a: Int) -> Truth {
+  root = floor_root(a * two_to(0))
+  Truth { grains: root, has_fraction: root * root != a * two_to(0) }
+}
+
+pub spec fn floor_root(n: Int) -> Int {
+  claim result >= 0 and (n < 0 or result * result <= n < (result + 1) * (result + 1))
+
+  if n <= 0 { return 0 }
+  next = floor_root(n - 1) + 1
+  if next * next <= n { next } else { next - 1 }
+}
+
 spec fn ratio(dividend: Int, divisor: Int) -> Truth {
   require divisor > 0
 

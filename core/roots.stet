@@ -1,18 +1,33 @@
 // Square roots of magnitudes.
 
-import big { Nat }
+part proofs/roots
+
+import big { Nat, bit_size }
 import ./dyadic { Dyadic, Truncated }
+import ./grains { floor_root, true_root, two_to }
 
 // The square root, to more than `bits` bits.
 pub fn square_root(number: Dyadic, bits: Size) -> Truncated {
+  claim result.leads(true_root(number.value())) and result.suffices_for(bits)
+
   // A root has half of a number's bits, and half of its exponent, which so has to be even.
   exponent = min(number.exponent, number.top() - 2 * bits - 1).floor_div(2)
-  (mantissa, has_more) = whole_root(number.mantissa_at(2 * exponent))
+  square = number.mantissa_at(2 * exponent)
+  (mantissa, has_more) = whole_root(square)
+  proof {
+    grains.places_add(exponent, exponent)
+    root_scales(square.value(), mantissa.value(), two_to(exponent), number.value() * two_to(0))
+    if number.value() > 0 { root_is_long(square.value(), mantissa.value(), bits) }
+  }
+
   Truncated { kept: Dyadic { mantissa, exponent }, has_more }
 }
 
 // Returns the root rounded down, and whether that lost anything.
 fn whole_root(square: Nat) -> (Nat, Bool) {
+  claim is_floor_root(result.0.value(), square.value())
+  claim result.1 == (result.0.value() * result.0.value() != square.value())
+
   // Unlike the rest of big's arithmetic, its root isn't proved. We need the rest anyway, so it
   // costs little to check.
   root = square.sqrt()

@@ -1,0 +1,36 @@
+part of roots
+
+spec fn is_floor_root(root: Int, square: Int) -> Bool {
+  root >= 0 and root * root <= square < (root + 1) * (root + 1)
+}
+
+// The root of a mantissa gives the leading bits of the root of the whole number.
+proof fn root_scales(square: Int, root: Int, unit: Int, scaled: Int) {
+  spec found = floor_root(scaled)
+
+  require is_floor_root(root, square), unit > 0, scaled == square * unit * unit
+
+  claim root * unit <= found < root * unit + unit
+  claim (root * root == square) == (found == root * unit and found * found == scaled)
+
+  mul_monotonic(root * root, square, unit * unit)
+  mul_monotonic(square + 1, (root + 1) * (root + 1), unit * unit)
+  squares_are_ordered(root * unit, found + 1)
+  squares_are_ordered(found, root * unit + unit)
+  if root * root == square { squares_are_ordered(found, root * unit + 1) }
+}
+
+proof fn squares_are_ordered(a: Int, b: Int) {
+  require a >= 0, b >= 0, a * a < b * b
+  claim a < b
+}
+
+proof fn root_is_long(square: Int, root: Int, bits: Int) {
+  require is_floor_root(root, square), bits >= 0, bit_size(square) > 2 * bits
+  claim bit_size(root) > bits
+
+  grains.size_decides(square, 2 * bits)
+  grains.size_decides(root, bits)
+  big.exponents_add(2, bits, bits)
+  squares_are_ordered(big.power(2, bits), root + 1)
+}
