@@ -164,6 +164,12 @@ pub fn Float.rem(
   precision: Precision? = none,
   rounding: Rounding = :nearest_even,
 ) -> Rounded<Float> fails Undefined {
+  claim if are_finite(self, divisor) and divisor.unsigned() > 0 {
+    truth = Truth { grains: @unsigned() % divisor.unsigned() }
+    succeeds
+      and is_rounded(result, @is_negative, truth, wanted_bits(precision, self, divisor), rounding)
+  }
+
   :finite(a) = @magnitude else fail :remainder_of_infinity
   if divisor.is_zero() { fail :remainder_by_zero }
 
@@ -180,6 +186,11 @@ pub fn Float.rem_nearest(
   precision: Precision? = none,
   rounding: Rounding = :nearest_even,
 ) -> Rounded<Float> fails Undefined {
+  claim if are_finite(self, divisor) and divisor.unsigned() > 0 {
+    answer = with_sign(@is_negative, grains.offset_from_multiple(@unsigned(), divisor.unsigned()))
+    succeeds and is_rounded_whole(result, answer, wanted_bits(precision, self, divisor), rounding)
+  }
+
   :finite(a) = @magnitude else fail :remainder_of_infinity
   if divisor.is_zero() { fail :remainder_by_zero }
 

@@ -35,6 +35,14 @@ pub spec fn true_quotient(a: Int, b: Int) -> Truth {
   ratio(a * two_to(0), b)
 }
 
+// a minus the nearest multiple of b, or the even one in a tie.
+pub spec fn offset_from_multiple(a: Int, b: Int) -> Int {
+  require b > 0
+
+  is_lower = 2 * (a % b) < b or (2 * (a % b) == b and a / b % 2 == 0)
+  if is_lower { a % b } else { a % b - b }
+}
+
 pub spec fn true_root(a: Int) -> Truth {
   root = floor_root(a * two_to(0))
   Truth { grains: root, has_fraction: root * root != a * two_to(0) }
@@ -119,4 +127,12 @@ pub proof fn size_after_shift(n: Int, shift: Int) {
     size_after_shift(n, shift - 1)
     prove n * power(2, shift) == 2 * (n * power(2, shift - 1))
   }
+}
+
+pub proof fn split_at_half(n: Int, half: Int) {
+  require n >= 0, half > 0
+  claim n % (2 * half) == n % half + if n / half % 2 == 1 { half } else { 0 }
+  claim if n < half { n / (2 * half) == 0 and n % (2 * half) == n }
+
+  division_is_unique(n, 2 * half, n / half / 2, n % half + n / half % 2 * half)
 }

@@ -7,14 +7,6 @@ spec fn dropped_by(mantissa: Int, count: Int, has_more: Bool) -> Dropped {
   if versus_half < 0 { :under_half } else if versus_half == 0 { :half } else { :over_half }
 }
 
-proof fn split_at_half(n: Int, half: Int) {
-  require n >= 0, half > 0
-  claim n % (2 * half) == n % half + if n / half % 2 == 1 { half } else { 0 }
-  claim if n < half { n / (2 * half) == 0 and n % (2 * half) == n }
-
-  division_is_unique(n, 2 * half, n / half / 2, n % half + n / half % 2 * half)
-}
-
 // Whether this is what `to_place` makes of the number's bits.
 spec fn follows_bits(
   number: Truncated,
