@@ -16,7 +16,7 @@ spec fn Magnitude.value(self) -> Int {
 }
 
 // A finite value's magnitude.
-spec fn Float.unsigned(self) -> Int { @magnitude.value() }
+internal spec fn Float.unsigned(self) -> Int { @magnitude.value() }
 
 // A finite value.
 spec fn Float.value(self) -> Int { with_sign(@is_negative, @unsigned()) }
@@ -32,7 +32,7 @@ spec fn last_place(magnitude: Int, precision: Int) -> Int {
 }
 
 // Whether a result is the true answer rounded once, and has the right precision, sign and note.
-spec fn is_rounded(
+internal spec fn is_rounded(
   rounded: Rounded<Float>,
   is_negative: Bool,
   truth: Truth,
