@@ -66,6 +66,7 @@ pub fn Float.from_parts(
   precision: Precision,
   rounding: Rounding = :nearest_even,
 ) -> Rounded<Float> {
+  claim never panics
   claim if -2 * exponent_limit <= exponent <= 2 * exponent_limit {
     truth = Truth { grains: (old mantissa).magnitude.value() * two_to(exponent) }
     is_rounded(result, (old mantissa).negative, truth, precision, rounding)
@@ -111,6 +112,7 @@ pub fn Float.with_precision(
   precision: Precision,
   rounding: Rounding = :nearest_even,
 ) -> Rounded<Float> {
+  claim never panics
   claim @is_infinite()
     or is_rounded(result, @is_negative, Truth { grains: @unsigned() }, precision, rounding)
 
@@ -145,6 +147,7 @@ pub fn Float.abs(take self) -> Float { Float { ..self, is_negative: false } }
 // Returns -1, 0 or 1, as this value is less than, equal to or greater than the other. Precisions
 // play no part, and -0 equals +0.
 pub fn Float.compare(self, other: Float) -> Int {
+  claim never panics
   claim @is_infinite() or other.is_infinite() or result == max(-1, min(1, @value() - other.value()))
 
   if @is_zero() and other.is_zero() { return 0 }
@@ -166,10 +169,9 @@ fn round_once(
   precision: Precision,
   rounding: Rounding,
 ) -> Rounded<Float> {
+  require not answer.has_more or answer.kept.mantissa.bit_length() > precision
   claim every truth: Truth {
-    if (old answer).leads(truth) and (old answer).suffices_for(precision) {
-      is_rounded(result, is_negative, truth, precision, rounding)
-    }
+    if (old answer).leads(truth) { is_rounded(result, is_negative, truth, precision, rounding) }
   } by {
     unfold is_rounded(result, is_negative, truth, precision, rounding)
     if (old answer).kept.value() == 0 {

@@ -28,6 +28,7 @@ pub fn Float.add(
   precision: Precision? = none,
   rounding: Rounding = :nearest_even,
 ) -> Rounded<Float> fails Undefined {
+  claim never panics
   claim if are_finite(self, other) {
     succeeds
       and is_rounded_whole(
@@ -54,6 +55,7 @@ pub fn Float.sub(
   precision: Precision? = none,
   rounding: Rounding = :nearest_even,
 ) -> Rounded<Float> fails Undefined {
+  claim never panics
   claim if are_finite(self, other) {
     succeeds
       and is_rounded_whole(
@@ -80,6 +82,7 @@ pub fn Float.mul(
   precision: Precision? = none,
   rounding: Rounding = :nearest_even,
 ) -> Rounded<Float> fails Undefined {
+  claim never panics except ["deep recursion"]
   claim if are_finite(self, other) {
     truth = grains.true_product(@unsigned(), other.unsigned())
     succeeds
@@ -110,6 +113,7 @@ pub fn Float.mul_add(
 ) -> Rounded<Float> fails Undefined {
   spec wanted = precision else max(wanted_bits(none, self, factor), addend.precision)
 
+  claim never panics except ["deep recursion"]
   claim if are_finite(self, factor) and not addend.is_infinite() {
     truth = grains.true_product(@unsigned(), factor.unsigned())
     answer = with_sign(@is_negative != factor.is_negative, truth.grains) + addend.value()
@@ -133,6 +137,7 @@ pub fn Float.div(
   precision: Precision? = none,
   rounding: Rounding = :nearest_even,
 ) -> Rounded<Float> fails Undefined {
+  claim never panics except ["deep recursion"]
   claim if are_finite(self, divisor) and divisor.unsigned() > 0 {
     truth = grains.true_quotient(@unsigned(), divisor.unsigned())
     succeeds
@@ -164,6 +169,7 @@ pub fn Float.rem(
   precision: Precision? = none,
   rounding: Rounding = :nearest_even,
 ) -> Rounded<Float> fails Undefined {
+  claim never panics except ["deep recursion"]
   claim if are_finite(self, divisor) and divisor.unsigned() > 0 {
     truth = Truth { grains: @unsigned() % divisor.unsigned() }
     succeeds
@@ -186,6 +192,7 @@ pub fn Float.rem_nearest(
   precision: Precision? = none,
   rounding: Rounding = :nearest_even,
 ) -> Rounded<Float> fails Undefined {
+  claim never panics except ["deep recursion"]
   claim if are_finite(self, divisor) and divisor.unsigned() > 0 {
     answer = with_sign(@is_negative, grains.offset_from_multiple(@unsigned(), divisor.unsigned()))
     succeeds and is_rounded_whole(result, answer, wanted_bits(precision, self, divisor), rounding)
@@ -219,6 +226,9 @@ pub fn Float.sqrt(
 }
 
 fn Magnitude.times(self, other: Magnitude) -> Magnitude fails Undefined {
+  proved require @is_within(1), other.is_within(1)
+  claim never panics except ["deep recursion"]
+
   if self is :finite(a) and other is :finite(b) { return :finite(products.product(a, b)) }
   if @is_zero() or other.is_zero() { fail :zero_times_infinity }
   :infinite
@@ -232,6 +242,9 @@ fn signed_sum(
   bits: Precision,
   rounding: Rounding,
 ) -> Rounded<Float> fails Undefined {
+  proved require left.is_within(2), right.is_within(2)
+  claim never panics
+
   signs_agree = is_left_negative == is_right_negative
   if left is :infinite and right is :infinite and not signs_agree { fail :infinity_minus_infinity }
   :finite(a) = left else return exact_infinity(is_left_negative, bits)

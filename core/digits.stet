@@ -53,9 +53,12 @@ pub fn shortest(number: Dyadic, precision: Size) -> Digits {
 
 // The steps that round to the number are above the first of these, and at most the second.
 fn rounding_interval(number: Dyadic, bits: Size, grid: Grid) -> (Nat, Nat) {
+  require not number.is_zero()
+
   // Below a power of two, floats are twice as dense.
   half_step = Dyadic { mantissa: Nat.from_u64(1), exponent: number.top() - bits - 1 }
   is_power_of_two = number.mantissa.count_ones() == 1
+  proof number.is_below_top(half_step.exponent - Int(is_power_of_two))
   low = number.sub(Dyadic { ..half_step, exponent: half_step.exponent - Int(is_power_of_two) })
   high = number.add(half_step)
   (

@@ -26,6 +26,12 @@ pub spec fn Dyadic.value(self) -> Int {
 // How many bits the mantissa has.
 pub spec fn Dyadic.width(self) -> Int { bit_size(@mantissa.value()) }
 
+// Whether the number is no longer, and no further out, than a product of so many floats can be.
+pub spec fn Dyadic.is_within(self, factors: Int) -> Bool {
+  @width() <= factors * (1 << 40)
+    and max(@exponent, -@exponent) <= factors * ((1 << 60) + (1 << 40))
+}
+
 // Whether these really are the leading bits of that answer.
 pub spec fn Truncated.leads(self, truth: Truth) -> Bool {
   @kept.value() <= truth.grains < @kept.value() + two_to(@kept.exponent)
@@ -97,19 +103,26 @@ pub fn Dyadic.add(self, other: Dyadic) -> Dyadic {
   Dyadic { mantissa, exponent: min(@exponent, other.exponent) }
 }
 
-// The exact difference, whose size also grows with the gap. The other number can't be greater.
+// The exact difference, whose size also grows with the gap.
 pub fn Dyadic.sub(self, other: Dyadic) -> Dyadic {
+  proved require @value() >= other.value()
   claim result.value() == @value() - other.value()
   claim result.exponent == min(@exponent, other.exponent)
 
-  difference = if @exponent == other.exponent {
-    @mantissa.checked_sub(other.mantissa)
+  mantissa = if @exponent == other.exponent {
+    minus(@mantissa, other.mantissa)
   } else if @exponent > other.exponent {
-    @mantissa_at(other.exponent).checked_sub(other.mantissa)
+    minus(@mantissa_at(other.exponent), other.mantissa)
   } else {
-    @mantissa.checked_sub(other.mantissa_at(@exponent))
+    minus(@mantissa, other.mantissa_at(@exponent))
   }
 
-  mantissa = difference else panic("subtracted a greater magnitude")
   Dyadic { mantissa, exponent: min(@exponent, other.exponent) }
+}
+
+fn minus(a: Nat, b: Nat) -> Nat {
+  proved require a.value() >= b.value()
+  claim never panics
+
+  a.checked_sub(b) else panic("subtracted a greater magnitude")
 }

@@ -10,6 +10,7 @@ import ./grains { two_to }
 pub fn remainder(a: Dyadic, b: Dyadic) -> Dyadic {
   require not b.is_zero()
   claim result.value() == a.value() % b.value()
+  claim result == a or b.exponent - a.width() <= result.exponent <= b.exponent
 
   proof a.is_below_top(b.top() - 1)
   proof b.is_below_top(b.top() - 1)
@@ -39,6 +40,8 @@ pub fn nearest_remainder(a: Dyadic, b: Dyadic) -> Offset {
   spec offset = grains.offset_from_multiple(a.value(), b.value())
 
   require not b.is_zero()
+  proved require a.is_within(1), b.is_within(1)
+  claim never panics except ["deep recursion"]
   claim result.is_below == (offset < 0) and result.distance.value() == max(offset, -offset) by {
     grains.two_to_doubles(b.exponent)
     grains.two_to_doubles(b.exponent + 1)
@@ -46,6 +49,16 @@ pub fn nearest_remainder(a: Dyadic, b: Dyadic) -> Offset {
   }
 
   rest = remainder(a, b)
+  proof {
+    prove rest.value() < b.value()
+    grains.two_to_doubles(b.exponent)
+    grains.two_to_doubles(b.top() - 1)
+    b.is_below_top(b.top() - 1)
+    b.is_below_top(b.top())
+    rest.is_below_top(b.top() - 2)
+    rest.is_below_top(b.top())
+  }
+
   is_below = match rest.compare(Dyadic { ..b, exponent: b.exponent - 1 }) {
     // The multiple below a is an odd one if taking b twice at a time leaves more.
     0 => remainder(a, Dyadic { ..b, exponent: b.exponent + 1 }).compare(rest) > 0

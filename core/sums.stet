@@ -5,7 +5,15 @@ import big { Nat }
 import ./dyadic { Dyadic, Truncated }
 import ./grains { Truth }
 
+// Whether a result's bits lie close to its operands'.
+pub spec fn is_near(kept: Dyadic, a: Dyadic, b: Dyadic, bits: Int) -> Bool {
+  min(a.exponent, b.exponent) - bits - 2 <= kept.exponent <= max(a.exponent, b.exponent)
+}
+
 pub fn sum(a: Dyadic, b: Dyadic, bits: Size) -> Truncated {
+  proved require a.is_within(2), b.is_within(2), bits <= 1 << 40
+  claim never panics
+  claim is_near(result.kept, a, b, bits)
   claim result.leads(Truth { grains: a.value() + b.value() }) and result.suffices_for(bits) by {
     a.is_below_top(result.kept.exponent)
     b.is_below_top(result.kept.exponent)
@@ -18,15 +26,20 @@ pub fn sum(a: Dyadic, b: Dyadic, bits: Size) -> Truncated {
   Truncated { kept: a.add(b) }
 }
 
-// The first number has to be the greater.
 pub fn difference(a: Dyadic, b: Dyadic, bits: Size) -> Truncated {
+  proved require a.value() > b.value(), a.is_within(2), b.is_within(2), bits <= 1 << 40
+  claim never panics
+  claim is_near(result.kept, a, b, bits)
   claim result.leads(Truth { grains: a.value() - b.value() }) and result.suffices_for(bits)
 
   if b.is_zero() { return Truncated { kept: a } }
+  proof a.is_below_top(a.top())
+  proof b.is_below_top(a.top())
   if b.top() > lowest_place(a, bits) { return Truncated { kept: a.sub(b) } }
 
   // b is less than one in the last place, so the answer is a little above a minus that one.
   one = Dyadic { mantissa: Nat.from_u64(1), exponent: lowest_place(a, bits) }
+  proof a.is_below_top(one.exponent)
   kept = a.sub(one)
   proof {
     b.is_below_top(one.exponent)

@@ -1,5 +1,9 @@
 part of anyfloat
 
+spec fn Magnitude.is_within(self, factors: Int) -> Bool {
+  if self is :finite(number) { number.is_within(factors) } else { true }
+}
+
 // A number that a Float could hold is rounded to itself.
 proof fn fits_exactly(is_negative: Bool, number: Dyadic, precision: Int, rounding: Rounding) {
   spec step = two_to(last_place(number.value(), precision))
