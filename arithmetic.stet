@@ -28,21 +28,15 @@ pub fn Float.add(
   precision: Precision? = none,
   rounding: Rounding = :nearest_even,
 ) -> Rounded<Float> fails Undefined {
+  spec wanted = precision else max(@precision, other.precision)
+
   claim never panics
   claim if are_finite(self, other) {
-    succeeds
-      and is_rounded_whole(
-        result,
-        @value() + other.value(),
-        wanted_bits(precision, self, other),
-        rounding,
-      )
+    succeeds and is_rounded_whole(result, @value() + other.value(), wanted, rounding)
   }
 
   // However wide the gap, lining up the operands lengthens them only according to the precisions.
-  claim before Nat.shl(_, shift) {
-    shift <= @precision + other.precision + wanted_bits(precision, self, other) + 2
-  }
+  claim before Nat.shl(_, shift) { shift <= @precision + other.precision + wanted + 2 }
 
   bits = precision else max(@precision, other.precision)
   signed_sum(@is_negative, @magnitude, other.is_negative, other.magnitude, bits, rounding)
@@ -55,21 +49,15 @@ pub fn Float.sub(
   precision: Precision? = none,
   rounding: Rounding = :nearest_even,
 ) -> Rounded<Float> fails Undefined {
+  spec wanted = precision else max(@precision, other.precision)
+
   claim never panics
   claim if are_finite(self, other) {
-    succeeds
-      and is_rounded_whole(
-        result,
-        @value() - other.value(),
-        wanted_bits(precision, self, other),
-        rounding,
-      )
+    succeeds and is_rounded_whole(result, @value() - other.value(), wanted, rounding)
   }
 
   // However wide the gap, lining up the operands lengthens them only according to the precisions.
-  claim before Nat.shl(_, shift) {
-    shift <= @precision + other.precision + wanted_bits(precision, self, other) + 2
-  }
+  claim before Nat.shl(_, shift) { shift <= @precision + other.precision + wanted + 2 }
 
   bits = precision else max(@precision, other.precision)
   signed_sum(@is_negative, @magnitude, not other.is_negative, other.magnitude, bits, rounding)
@@ -82,17 +70,12 @@ pub fn Float.mul(
   precision: Precision? = none,
   rounding: Rounding = :nearest_even,
 ) -> Rounded<Float> fails Undefined {
+  spec wanted = precision else max(@precision, other.precision)
+
   claim never panics except ["deep recursion"]
   claim if are_finite(self, other) {
     truth = grains.true_product(@unsigned(), other.unsigned())
-    succeeds
-      and is_rounded(
-        result,
-        @is_negative != other.is_negative,
-        truth,
-        wanted_bits(precision, self, other),
-        rounding,
-      )
+    succeeds and is_rounded(result, @is_negative != other.is_negative, truth, wanted, rounding)
   }
 
   bits = precision else max(@precision, other.precision)
@@ -111,7 +94,7 @@ pub fn Float.mul_add(
   precision: Precision? = none,
   rounding: Rounding = :nearest_even,
 ) -> Rounded<Float> fails Undefined {
-  spec wanted = precision else max(wanted_bits(none, self, factor), addend.precision)
+  spec wanted = precision else max(max(@precision, factor.precision), addend.precision)
 
   claim never panics except ["deep recursion"]
   claim if are_finite(self, factor) and not addend.is_infinite() {
@@ -137,17 +120,12 @@ pub fn Float.div(
   precision: Precision? = none,
   rounding: Rounding = :nearest_even,
 ) -> Rounded<Float> fails Undefined {
+  spec wanted = precision else max(@precision, divisor.precision)
+
   claim never panics except ["deep recursion"]
   claim if are_finite(self, divisor) and divisor.unsigned() > 0 {
     truth = grains.true_quotient(@unsigned(), divisor.unsigned())
-    succeeds
-      and is_rounded(
-        result,
-        @is_negative != divisor.is_negative,
-        truth,
-        wanted_bits(precision, self, divisor),
-        rounding,
-      )
+    succeeds and is_rounded(result, @is_negative != divisor.is_negative, truth, wanted, rounding)
   }
 
   if @is_zero() and divisor.is_zero() { fail :zero_over_zero }
@@ -169,11 +147,12 @@ pub fn Float.rem(
   precision: Precision? = none,
   rounding: Rounding = :nearest_even,
 ) -> Rounded<Float> fails Undefined {
+  spec wanted = precision else max(@precision, divisor.precision)
+
   claim never panics except ["deep recursion"]
   claim if are_finite(self, divisor) and divisor.unsigned() > 0 {
     truth = Truth { grains: @unsigned() % divisor.unsigned() }
-    succeeds
-      and is_rounded(result, @is_negative, truth, wanted_bits(precision, self, divisor), rounding)
+    succeeds and is_rounded(result, @is_negative, truth, wanted, rounding)
   }
 
   :finite(a) = @magnitude else fail :remainder_of_infinity
@@ -192,10 +171,12 @@ pub fn Float.rem_nearest(
   precision: Precision? = none,
   rounding: Rounding = :nearest_even,
 ) -> Rounded<Float> fails Undefined {
+  spec wanted = precision else max(@precision, divisor.precision)
+
   claim never panics except ["deep recursion"]
   claim if are_finite(self, divisor) and divisor.unsigned() > 0 {
     answer = with_sign(@is_negative, grains.offset_from_multiple(@unsigned(), divisor.unsigned()))
-    succeeds and is_rounded_whole(result, answer, wanted_bits(precision, self, divisor), rounding)
+    succeeds and is_rounded_whole(result, answer, wanted, rounding)
   }
 
   :finite(a) = @magnitude else fail :remainder_of_infinity

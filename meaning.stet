@@ -71,8 +71,3 @@ spec fn is_rounded_whole(
 }
 
 spec fn are_finite(a: Float, b: Float) -> Bool { not a.is_infinite() and not b.is_infinite() }
-
-// The precision that a result should have.
-spec fn wanted_bits(precision: Precision?, a: Float, b: Float) -> Int {
-  precision else max(a.precision, b.precision)
-}
