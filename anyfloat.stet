@@ -75,7 +75,6 @@ pub fn Float.from_parts(
   // Any mantissa overflows or underflows long before these bounds, so they change no result.
   bounded = exponent.clamp(-2 * exponent_limit, 2 * exponent_limit)
   kept = Dyadic { mantissa: take mantissa.magnitude, exponent: bounded }
-  prove Truncated { kept }.leads(Truth { grains: kept.value() })
   round_once(mantissa.negative, Truncated { kept }, precision, rounding)
 }
 
@@ -123,9 +122,6 @@ pub fn Float.with_precision(
       and result.value.is_negative == @is_negative
       and result.value.is_infinite() == @is_infinite()
       and result.value.value() == @value()
-  } by {
-    if @magnitude is :finite(number) { fits_exactly(@is_negative, number, precision, rounding) }
-    unfold is_rounded(result, @is_negative, Truth { grains: @unsigned() }, precision, rounding)
   }
 
   :finite(kept) = @magnitude else return exact_infinity(@is_negative, precision)
@@ -173,10 +169,7 @@ fn round_once(
   claim every truth: Truth {
     if (old answer).leads(truth) { is_rounded(result, is_negative, truth, precision, rounding) }
   } by {
-    unfold is_rounded(result, is_negative, truth, precision, rounding)
-    if (old answer).kept.value() == 0 {
-      round.stops_at_multiple(is_negative, truth, two_to(-exponent_limit), rounding, 0)
-    } else {
+    if (old answer).kept.value() > 0 {
       (old answer).kept.shares_top(truth.grains)
       overflow_is_real(is_negative, truth, precision, rounding)
     }

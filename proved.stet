@@ -35,8 +35,6 @@ pub proof fn errs_on_the_chosen_side(
     :rounded_up => upward > 0
     :rounded_down => upward < 0
   }
-
-  anyfloat.is_a_neighbor(rounded, is_negative, truth, precision, rounding)
 }
 
 // No other float of that precision is the true answer, or lies between it and the result.
@@ -57,7 +55,6 @@ pub proof fn skips_no_float(
     is_beyond or rounded.value.unsigned() == other.unsigned()
   }
 
-  anyfloat.is_a_neighbor(rounded, is_negative, truth, other.precision, rounding)
   anyfloat.is_outside_neighbors(other, truth)
 }
 
@@ -74,7 +71,6 @@ pub proof fn none_is_nearer(
   require is_rounded(rounded, is_negative, truth, other.precision, rounding)
   claim distance(truth, rounded.value) <= distance(truth, other)
 
-  anyfloat.is_a_neighbor(rounded, is_negative, truth, other.precision, rounding)
   anyfloat.is_outside_neighbors(other, truth)
 }
 

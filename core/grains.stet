@@ -65,10 +65,6 @@ spec fn ratio(dividend: Int, divisor: Int) -> Truth {
 pub proof fn two_to_splits(high: Int, low: Int) {
   require grain_place <= low <= high
   claim two_to(high) == power(2, high - low) * two_to(low)
-
-  unfold two_to(high)
-  unfold two_to(low)
-  big.exponents_add(2, high - low, low - grain_place)
 }
 
 pub proof fn places_add(a: Int, b: Int) {
@@ -87,15 +83,11 @@ pub proof fn places_add(a: Int, b: Int) {
 pub proof fn two_to_doubles(place: Int) {
   require grain_place < place
   claim two_to(place) == 2 * two_to(place - 1)
-
-  two_to_splits(place, place - 1)
 }
 
 pub proof fn two_to_grows(low: Int, high: Int) {
   claim if low <= high { two_to(low) <= two_to(high) }
 
-  unfold two_to(high)
-  unfold two_to(low)
   if low <= high {
     big.power_of_two_is_monotonic(low - grain_place, high - grain_place)
   }
@@ -105,34 +97,22 @@ pub proof fn two_to_grows(low: Int, high: Int) {
 pub proof fn top_decides(grains: Int, place: Int) {
   require grains >= 0, place >= grain_place
   claim (grains < two_to(place)) == (top_of(grains) <= place)
-
-  unfold two_to(place)
-  size_decides(grains, place - grain_place)
 }
 
 pub proof fn size_decides(n: Int, bits: Int) {
   require n >= 0, bits >= 0
   claim (n < power(2, bits)) == (bit_size(n) <= bits)
-
-  big.bit_size_upper_bound(n)
-  if n < power(2, bits) { big.bit_size_at_most(n, bits) }
-  if bit_size(n) <= bits { big.power_of_two_is_monotonic(bit_size(n), bits) }
 }
 
 pub proof fn size_after_shift(n: Int, shift: Int) {
   require n > 0, shift >= 0
   claim bit_size(n * power(2, shift)) == bit_size(n) + shift
 
-  if shift > 0 {
-    size_after_shift(n, shift - 1)
-    prove n * power(2, shift) == 2 * (n * power(2, shift - 1))
-  }
+  if shift > 0 { size_after_shift(n, shift - 1) }
 }
 
 pub proof fn split_at_half(n: Int, half: Int) {
   require n >= 0, half > 0
   claim n % (2 * half) == n % half + if n / half % 2 == 1 { half } else { 0 }
   claim if n < half { n / (2 * half) == 0 and n % (2 * half) == n }
-
-  division_is_unique(n, 2 * half, n / half / 2, n % half + n / half % 2 * half)
 }

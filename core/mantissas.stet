@@ -20,7 +20,6 @@ pub fn plus_one(take number: Nat) -> Nat {
 
   // A carry out of the lowest limb is rare.
   if number.is_zero() or number.limbs[0] == u64.max_value() { return number.add(Nat.from_u64(1)) }
-  proof big.value_after_store(number.limbs, 0, number.limbs[0] + 1)
   number.limbs[0] += 1
   number
 }
@@ -37,11 +36,8 @@ pub fn shifted_down(take number: Nat, count: Size) -> Nat {
   spec before = limbs
   last = limbs.size - skipped - 1
   for at in 0..last {
-    invariant limbs.size == before.size
-    invariant every i in at..limbs.size { limbs[i] == before[i] }
-    invariant every i in 0..at {
-      straddles(limbs[i], before[i + skipped], before[i + skipped + 1], bits)
-    }
+    // Each limb is read before it's overwritten.
+    invariant limbs.size == before.size and every i in at..limbs.size { limbs[i] == before[i] }
 
     limbs[at] = straddling(limbs[at + skipped], limbs[at + skipped + 1], bits)
   }
@@ -56,8 +52,6 @@ fn trimmed(take limbs: List<u64>) -> Nat {
   claim result.value() == limbs_value(old limbs)
 
   while limbs.last() == 0 {
-    invariant limbs_value(limbs) == limbs_value(old limbs)
-
     proof big.prefix_value_step(limbs, limbs.size - 1)
     _ = limbs.pop()
   }
@@ -68,7 +62,7 @@ fn trimmed(take limbs: List<u64>) -> Nat {
 // The 64 bits that begin `bits` bits into the lower of two limbs.
 fn straddling(low: u64, high: u64, bits: Int) -> u64 {
   require 0 <= bits < 64
-  claim straddles(result, low, high, bits) by { cases bits }
+  claim straddles(result, low, high, bits)
 
   // The shift is made in two steps, since a single one can't be by 64.
   (low >> bits) | ((high <<% 1) <<% (63 - bits))

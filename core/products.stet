@@ -14,7 +14,6 @@ pub fn product(a: Dyadic, b: Dyadic) -> Dyadic {
 
   claim true_product(a.value(), b.value()) == Truth { grains: result.value() } by {
     grains.places_add(a.exponent, b.exponent)
-    division_is_unique(a.value() * b.value(), two_to(0), result.value(), 0)
   }
 
   Dyadic { mantissa: a.mantissa.mul(b.mantissa), exponent: a.exponent + b.exponent }

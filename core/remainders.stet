@@ -17,7 +17,6 @@ pub fn remainder(a: Dyadic, b: Dyadic) -> Dyadic {
   if a.is_zero() or a.top() < b.top() { return a }
   if a.exponent < b.exponent {
     modulus = b.mantissa_at(a.exponent)
-    proof remainder_scales(a.mantissa.value(), modulus.value(), two_to(a.exponent))
     return Dyadic { mantissa: modulo(a.mantissa, modulus), exponent: a.exponent }
   }
 

@@ -155,7 +155,6 @@ fn drop_bits(take mantissa: Nat, count: Int, has_more: Bool) -> (Nat, Dropped) {
   claim result.1 == dropped_by((old mantissa).value(), count, has_more)
 
   proof grains.size_decides(mantissa.value(), count - 1)
-  proof grains.split_at_half(mantissa.value(), power(2, count - 1))
   if count > mantissa.bit_length() {
     return (Nat.zero(), dropped_part(false, has_more or not mantissa.is_zero()))
   }

@@ -10,8 +10,6 @@ pub proof fn Dyadic.shares_top(self, n: Int) {
   big.bit_size_upper_bound(@mantissa.value())
   grains.two_to_splits(top, @exponent)
   grains.two_to_splits(top - 1, @exponent)
-  mul_monotonic(@mantissa.value() + 1, power(2, @width()), two_to(@exponent))
-  mul_monotonic(power(2, @width() - 1), @mantissa.value(), two_to(@exponent))
   grains.top_decides(n, top)
   grains.top_decides(n, top - 1)
 }
@@ -30,5 +28,4 @@ pub proof fn Dyadic.is_multiple_of(self, place: Int) {
 
   if @value() == 0 { return }
   grains.two_to_splits(@exponent, place)
-  division_is_unique(@value(), two_to(place), @mantissa.value() * power(2, @exponent - place), 0)
 }

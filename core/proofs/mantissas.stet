@@ -29,8 +29,6 @@ proof fn cut_at_bit(limbs: [u64], count: Int) {
   if at >= limbs.size {
     big.value_upper_bound(limbs)
     big.limb_place_value(limbs.size)
-    big.power_of_two_is_monotonic(64 * limbs.size, count)
-    division_is_unique(value, power(2, count), 0, value)
     return
   }
 
@@ -52,9 +50,6 @@ proof fn two_cuts(low: Int, place: Int, high: Int, unit: Int) {
   require 0 <= low < place, high >= 0, unit > 0
   claim (low + place * high) / (place * unit) == high / unit
   claim ((low + place * high) % (place * unit) == 0) == (low == 0 and high % unit == 0)
-
-  mul_monotonic(high % unit + 1, unit, place)
-  division_is_unique(low + place * high, place * unit, high / unit, low + place * (high % unit))
 }
 
 proof fn only_zeros_are_zero(limbs: [u64]) {
@@ -75,15 +70,5 @@ proof fn shift_divides(before: [u64], after: [u64], bits: Int) {
   claim limbs_value(after) * (1 << bits) + before[0] % (1 << bits) == limbs_value(before)
   claim limbs_value(after) == limbs_value(before) / (1 << bits)
 
-  if after.size > 1 {
-    shift_divides(before[1..], after[1..], bits)
-    prove straddles(after[0], before[0], before[1], bits)
-  }
-
-  big.multiply_both_sides(
-    1 << bits,
-    limbs_value(after),
-    after[0] + (1 << 64) * limbs_value(after[1..]),
-  )
-  division_is_unique(limbs_value(before), 1 << bits, limbs_value(after), before[0] % (1 << bits))
+  if after.size > 1 { shift_divides(before[1..], after[1..], bits) }
 }

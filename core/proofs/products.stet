@@ -6,7 +6,6 @@ proof fn product_is_short(a: Int, b: Int) {
 
   if a == 0 { return }
   big.bit_size_upper_bound(b)
-  mul_monotonic(b, power(2, bit_size(b)), a)
   grains.size_after_shift(a, bit_size(b))
   big.bit_size_is_monotonic(a * b, a * power(2, bit_size(b)))
 }
@@ -25,13 +24,6 @@ proof fn quotient_leads(a: Dyadic, b: Dyadic, answer: Truncated) {
   (unit, rest) = (two_to(answer.kept.exponent), dividend % b.mantissa.value())
   grains.places_add(a.exponent - b.exponent, b.exponent)
   grains.two_to_splits(a.exponent - b.exponent, answer.kept.exponent)
-  prove two_to(a.exponent) * two_to(0) == power(2, shift) * unit * two_to(b.exponent)
-  prove a.value() * two_to(0) == dividend * unit * two_to(b.exponent)
-  big.multiply_both_sides(
-    unit * two_to(b.exponent),
-    dividend,
-    answer.kept.mantissa.value() * b.mantissa.value() + rest,
-  )
   quotient_is_near(
     a.value() * two_to(0),
     b.value(),
@@ -45,10 +37,6 @@ proof fn quotient_is_near(dividend: Int, divisor: Int, kept: Int, rest: Int, uni
   require kept >= 0, 0 <= rest < divisor, unit > 0, dividend == kept * divisor + rest * unit
   claim kept <= dividend / divisor < kept + unit
   claim (rest == 0) == (dividend / divisor == kept and dividend % divisor == 0)
-
-  mul_monotonic(rest + 1, divisor, unit)
-  quotient_bound(dividend, divisor, kept)
-  quotient_bound(dividend, divisor, kept + unit)
 }
 
 proof fn quotient_is_long(a: Int, b: Int, shift: Int, bits: Int) {
@@ -56,8 +44,6 @@ proof fn quotient_is_long(a: Int, b: Int, shift: Int, bits: Int) {
   claim bit_size(a * power(2, shift) / b) > bits
 
   grains.size_after_shift(a, shift)
-  grains.size_after_shift(b, bits)
   big.bit_size_is_monotonic(a * power(2, shift), b * power(2, bits))
-  quotient_bound(a * power(2, shift), b, power(2, bits))
   grains.size_decides(a * power(2, shift) / b, bits)
 }

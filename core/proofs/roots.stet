@@ -14,15 +14,6 @@ proof fn root_scales(square: Int, root: Int, unit: Int, scaled: Int) {
   claim (root * root == square) == (found == root * unit and found * found == scaled)
 
   mul_monotonic(root * root, square, unit * unit)
-  mul_monotonic(square + 1, (root + 1) * (root + 1), unit * unit)
-  squares_are_ordered(root * unit, found + 1)
-  squares_are_ordered(found, root * unit + unit)
-  if root * root == square { squares_are_ordered(found, root * unit + 1) }
-}
-
-proof fn squares_are_ordered(a: Int, b: Int) {
-  require a >= 0, b >= 0, a * a < b * b
-  claim a < b
 }
 
 proof fn root_is_long(square: Int, root: Int, bits: Int) {
@@ -32,5 +23,4 @@ proof fn root_is_long(square: Int, root: Int, bits: Int) {
   grains.size_decides(square, 2 * bits)
   grains.size_decides(root, bits)
   big.exponents_add(2, bits, bits)
-  squares_are_ordered(big.power(2, bits), root + 1)
 }

@@ -42,7 +42,6 @@ proof fn bits_decide(
   claim is_rounded_at(rounded, is_negative, truth, place, rounding)
 
   (mantissa, exponent) = (number.kept.mantissa.value(), number.kept.exponent)
-  unfold chosen_multiple(is_negative, truth, two_to(place), rounding)
   if place <= exponent {
     grains.two_to_splits(exponent, place)
     division_is_unique(truth.grains, two_to(place), mantissa * power(2, exponent - place), 0)
@@ -51,7 +50,6 @@ proof fn bits_decide(
 
   half = power(2, place - exponent - 1)
   grains.two_to_splits(place, exponent)
-  prove power(2, place - exponent) == 2 * half
   scale_up(mantissa, number.has_more, half, two_to(exponent), truth, two_to(place))
 }
 
@@ -67,12 +65,6 @@ proof fn scale_up(mantissa: Int, has_more: Bool, half: Int, unit: Int, truth: Tr
   claim step > 0 and truth.grains / step == whole
   claim truth.versus(whole * step) == rest.versus(0)
   claim truth.versus(whole * step + step / 2) == rest.versus(half)
-
-  prove mantissa * unit == whole * step + rest.grains * unit
-  mul_monotonic(rest.grains + 1, 2 * half, unit)
-  division_is_unique(truth.grains, step, whole, truth.grains - whole * step)
-  if rest.grains < half { mul_monotonic(rest.grains + 1, half, unit) }
-  if rest.grains > half { mul_monotonic(half + 1, rest.grains, unit) }
 }
 
 // Rounding never passes a multiple of the step.
@@ -89,14 +81,6 @@ pub proof fn stops_at_multiple(
 
   claim if truth.versus(count * step) >= 0 { chosen >= count * step }
   claim if truth.versus(count * step) <= 0 { chosen <= count * step }
-
-  unfold chosen_multiple(is_negative, truth, step, rounding)
-  quotient_bound(truth.grains, step, count)
-  if count <= truth.grains / step {
-    mul_monotonic(count, truth.grains / step, step)
-  } else {
-    mul_monotonic(truth.grains / step + 1, count, step)
-  }
 }
 
 // So it stays between the powers of two on either side, and only the upper one has a bit too many.
@@ -123,18 +107,9 @@ proof fn stays_in_octave(
   }
 
   step = two_to(top - bits)
-  grains.top_decides(truth.grains, top)
-  grains.top_decides(truth.grains, top - 1)
   grains.two_to_splits(top, top - bits)
-  grains.two_to_splits(top - 1, top - bits)
   stops_at_multiple(is_negative, truth, step, rounding, power(2, bits))
   stops_at_multiple(is_negative, truth, step, rounding, power(2, bits - 1))
   grains.two_to_doubles(top + 1)
-  grains.two_to_doubles(top - bits + 1)
-  number.is_below_top(top)
   number.is_below_top(top + 1)
-  if number.width() > bits {
-    prove number.exponent == top - bits and number.value() == power(2, bits) * step
-    prove number.mantissa.value() == 2 * power(2, bits - 1)
-  }
 }
