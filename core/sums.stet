@@ -19,8 +19,8 @@ pub fn sum(a: Dyadic, b: Dyadic, bits: Size) -> Truncated {
     b.is_below_top(result.kept.exponent)
   }
 
-  if a.is_zero() { return Truncated { kept: b } }
-  if b.is_zero() { return Truncated { kept: a } }
+  if a.is_zero() { return Truncated { kept: copy b } }
+  if b.is_zero() { return Truncated { kept: copy a } }
   if b.top() <= lowest_place(a, bits) { return Truncated { kept: padded(a, bits), has_more: true } }
   if a.top() <= lowest_place(b, bits) { return Truncated { kept: padded(b, bits), has_more: true } }
   Truncated { kept: a.add(b) }
@@ -32,7 +32,7 @@ pub fn difference(a: Dyadic, b: Dyadic, bits: Size) -> Truncated {
   claim is_near(result.kept, a, b, bits)
   claim result.leads(Truth { grains: a.value() - b.value() }) and result.suffices_for(bits)
 
-  if b.is_zero() { return Truncated { kept: a } }
+  if b.is_zero() { return Truncated { kept: copy a } }
   proof a.is_below_top(a.top())
   proof b.is_below_top(a.top())
   if b.top() > lowest_place(a, bits) { return Truncated { kept: a.sub(b) } }
