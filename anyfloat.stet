@@ -84,6 +84,7 @@ pub fn Float.from_int(
   precision: Precision,
   rounding: Rounding = :nearest_even,
 ) -> Rounded<Float> {
+  claim never panics
   claim is_rounded(
     result,
     number < 0,

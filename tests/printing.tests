@@ -53,6 +53,7 @@ test shown {
   "1e21", 53                   => "1e21"
   "1e23", 53                   => "1e23"
   "3.14159265358979323846", 24 => "3.1415927"
+  "1024", 2                    => "1000"
   "8", 1                       => "8"
   "-0", 8                      => "-0"
   "inf", 8                     => "inf"
