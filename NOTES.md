@@ -18,5 +18,5 @@
 - Below the smallest positive value there is only zero, and no subnormals. Exactly half of that value is a tie, and zero counts as the even side.
 - With one bit of precision, both neighbors of a tie have an odd mantissa. `:nearest_even` then takes the one further from zero.
 - `parse` refuses spaces, underscores, hexadecimal and "nan". An exponent of any length is read, and overflows or underflows like any other answer.
-- `"{x}"` is written out in full from 1e-6 up to 1e21, and in scientific form elsewhere. It has only the digits that tell x from its neighbors, so 1024 at two bits prints as 1000. `to_decimal` is always scientific.
+- `"{x}"` is written out in full from 1e-6 up to 1e21, and in scientific form elsewhere. It has only the digits that tell x from its neighbors, so 1024 at two bits prints as 1000. The smallest value prints as if the range went on below it, though fewer digits might round up to it. `to_decimal` is always scientific.
 - Converting an F64 NaN fails, and `to_int` gives none for an infinity or a value that doesn't fit.

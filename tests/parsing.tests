@@ -70,3 +70,5 @@ test "decimals agree with the model, even at and beside a tie" (seed: u64, round
     }
   }
 }
+
+expect "{InvalidNumber {}}" == "expected a decimal number, such as -1.5e30 or inf"

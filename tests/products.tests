@@ -1,4 +1,4 @@
-import anyfloat { Float, Rounding, exponent_limit }
+import anyfloat { Float, Rounding, Undefined, exponent_limit }
 import random
 import ./model { expect_rounded, fraction }
 import ./samples { float, outcome, random_float, random_precision, small_floats }
@@ -87,3 +87,5 @@ test "zeros and infinities multiply and divide as in IEEE 754" {
   expect zero.div(zero) fails :zero_over_zero
   expect infinity.div(infinity) fails :infinity_over_infinity
 }
+
+expect "{Undefined.zero_over_zero}" == "zero divided by zero is undefined"
