@@ -1,11 +1,5 @@
 # Notes
 
-## Open questions
-- SPEC.md names infinities and signed zeros, but no NaN, and no note would be true of one. So there is none: a call with no answer, such as 0 / 0, fails.
-- Its summary says "roots", and its list says "square roots". Only square roots are built.
-- It doesn't say which remainder it means, so there are both: C's `fmod` and IEEE 754's.
-- "Rounded up" is taken to mean above the true answer on the number line, and not further from zero.
-
 ## Rules that must always hold
 1. My result is the true answer rounded once, in the direction that I chose, whatever my operands' precisions. Nearest ties go to even.
 2. The note never lies: it says exact, rounded up or rounded down just when my result is equal to, above or below the true answer.
@@ -15,6 +9,10 @@
 6. Infinities and signed zeros behave as IEEE 754 says, and a calculation that has no answer never gives me a number.
 
 ## Other rules
+- There is no NaN. A call with no answer, such as 0 / 0, fails.
+- SPEC.md's "roots" means square roots.
+- There are two remainders: C's `fmod` and IEEE 754's.
+- "Rounded up" means above the true answer on the number line, and not further from zero.
 - Below the smallest positive value there is only zero, and no subnormals. Exactly half of that value is a tie, and zero counts as the even side.
 - With one bit of precision, both neighbors of a tie have an odd mantissa. `:nearest_even` then takes the one further from zero.
 - `parse` refuses spaces, underscores, hexadecimal and "nan". An exponent of any length is read, and overflows or underflows like any other answer.
