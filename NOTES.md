@@ -7,9 +7,12 @@
 4. Adding numbers of wildly different sizes takes memory according to their precision, whatever the gap in exponents.
 5. An answer that's too large or too small for the exponent never wraps around or crashes. It's rounded in my direction too, and the note says so.
 6. Infinities and signed zeros behave as IEEE 754 says, and a calculation that has no answer never gives me a number.
+7. If I add the package to my own project as its README says, I can use every public call without trusting it or granting it anything.
+8. The README's example builds there as written, and prints what it says.
 
 ## Other rules
 - There is no NaN. A call with no answer, such as 0 / 0, fails.
+- A failure's message prints as plain words, without quotation marks, even in a log.
 - SPEC.md's "roots" means square roots.
 - There are two remainders: C's `fmod` and IEEE 754's.
 - "Rounded up" means above the true answer on the number line, and not further from zero.

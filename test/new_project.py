@@ -21,6 +21,16 @@ fn main() {
 }
 """
 
+# A log, unlike Console.print, puts quotes around whatever it takes for data.
+LOGGED_FAILURES = """\
+import my/anyfloat { InvalidNumber, Undefined }
+
+fn main() {
+  for failure in Undefined.all { Log.line("{failure}") }
+  Log.line("{InvalidNumber {}}")
+}
+"""
+
 
 def run(folder, *command):
     """Returns the lines of a command's output and errors. The command has to succeed."""
@@ -48,8 +58,11 @@ class NewProject(unittest.TestCase):
         source = (PACKAGE / path).read_text()
         return self.output_of(source.replace("import anyfloat", "import my/anyfloat"))
 
-    def test_adding_succeeds(self):
+    def test_adding_asks_for_nothing(self):
         self.assertIn("add: passed.", self.added)
+
+        # It passes even if some public call needs a permission, and just names the `may` line.
+        self.assertNotRegex("\n".join(self.added), r"(?i)trust|will need|`may ")
 
     def test_readme_example(self):
         readme = (PACKAGE / "README.md").read_text(encoding="utf-8")
@@ -66,6 +79,43 @@ class NewProject(unittest.TestCase):
             "zero divided by zero is undefined",
             "a negative number has no square root",
             "expected a decimal number, such as -1.5e30 or inf",
+        ])
+
+    def test_every_failure_is_logged_without_quotes(self):
+        self.assertEqual(self.output_of(LOGGED_FAILURES), [
+            "infinity minus infinity is undefined",
+            "zero times infinity is undefined",
+            "zero divided by zero is undefined",
+            "infinity divided by infinity is undefined",
+            "a negative number has no square root",
+            "an infinity has no remainder",
+            "a division by zero has no remainder",
+            "a NaN has no value",
+            "expected a decimal number, such as -1.5e30 or inf",
+        ])
+
+    def test_every_call(self):
+        self.assertEqual(self.output_of_copy("tools/every_call.stet"), [
+            "parse: 0.1 rounded_up",
+            "from_f64: 0.5 exact",
+            "from_parts: 1.5 exact",
+            "with_precision: 8 rounded_up",
+            "add: 9 exact",
+            "sub: 5 exact",
+            "mul: 14 exact",
+            "div: 3.5 exact",
+            "mul_add: 21 exact",
+            "rem: 1 exact",
+            "rem_nearest: -1 exact",
+            "sqrt: 1.4142135 rounded_down",
+            "to_decimal: 7.00e0 exact",
+            "to_f64: 7 exact",
+            "to_int: 7 exact",
+            "parts: 1 1",
+            "neg, abs: -7 7",
+            "compare: 1",
+            "is_zero, is_infinite: true true",
+            "is_negative, precision: false 24",
         ])
 
 
