@@ -1,7 +1,7 @@
 # anyfloat
 Binary floating-point numbers with as many bits as you choose, for Stet programs. Each value has its own precision. Each result is the true answer rounded once, and comes with a note of which way it went.
 
-Add it to your project with `stet add path/to/this/folder my/anyfloat`, and then:
+It needs neither trust nor any permission. Add it to your project with `stet add path/to/this/folder my/anyfloat`, and then:
 
 ```stet
 import my/anyfloat { Float }
@@ -52,4 +52,4 @@ The proofs rely on the claims of Stet's `big` package. meaning.stet defines "rou
 
 **Checked on every call:** `sqrt` checks the integer root that it gets from `big`, and would panic if that were wrong. From there on, it's proved as the others are.
 
-**Only tested:** arithmetic on infinities, division by zero, which failure an undefined call gives, the sign of a sum or a nearest remainder that's exactly zero, `neg`, `abs`, `parts`, text in both directions, `from_f64`, `to_f64` and `to_int`. The tests compare the package with a slow model on exact fractions (tests/model.tests), with the processor at 53 bits, and with MPFR where that's installed (test/mpfr.py).
+**Only tested:** arithmetic on infinities, division by zero, which failure an undefined call gives, the sign of a sum or a nearest remainder that's exactly zero, `neg`, `abs`, `parts`, text in both directions, `from_f64`, `to_f64` and `to_int`. The tests compare the package with a slow model on exact fractions (tests/model.tests), with the processor at 53 bits, and with MPFR where that's installed (test/mpfr.py). test/new_project.py adds the package to a new project, untrusted and granted nothing, and there runs the example above, the demo and every public call.

@@ -6,7 +6,7 @@
 part of anyfloat
 
 // A calculation that has no answer, where IEEE 754 would give a NaN.
-pub table Undefined       | message: Literal {
+pub table Undefined       | message: LogLine {
   infinity_minus_infinity | "infinity minus infinity is undefined"
   zero_times_infinity     | "zero times infinity is undefined"
   zero_over_zero          | "zero divided by zero is undefined"
@@ -18,7 +18,7 @@ pub table Undefined       | message: Literal {
 }
 
 pub Undefined is Shown {
-  fn text(self) -> LogLine { "{@message}" }
+  fn text(self) -> LogLine { @message }
 }
 
 // Returns the sum.
