@@ -130,7 +130,11 @@ pub fn Float.with_precision(
 }
 
 // Returns true for +0 and -0.
-pub fn Float.is_zero(self) -> Bool { @magnitude.is_zero() }
+pub fn Float.is_zero(self) -> Bool {
+  claim result == (not @is_infinite() and @unsigned() == 0)
+
+  @magnitude.is_zero()
+}
 
 // Returns true for either infinity.
 pub fn Float.is_infinite(self) -> Bool { @magnitude is :infinite }

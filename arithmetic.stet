@@ -31,8 +31,10 @@ pub fn Float.add(
   spec wanted = precision else max(@precision, other.precision)
 
   claim never panics
-  claim if are_finite(self, other) {
-    succeeds and is_rounded_whole(result, @value() + other.value(), wanted, rounding)
+  claim if are_opposite_infinities(@term(), other.term()) {
+    fails :infinity_minus_infinity
+  } else {
+    succeeds and is_sum(result, @term(), other.term(), wanted, rounding)
   }
 
   // However wide the gap, lining up the operands lengthens them only according to the precisions.
@@ -50,10 +52,13 @@ pub fn Float.sub(
   rounding: Rounding = :nearest_even,
 ) -> Rounded<Float> fails Undefined {
   spec wanted = precision else max(@precision, other.precision)
+  spec negated = Term { ..other.term(), is_negative: not other.is_negative }
 
   claim never panics
-  claim if are_finite(self, other) {
-    succeeds and is_rounded_whole(result, @value() - other.value(), wanted, rounding)
+  claim if are_opposite_infinities(@term(), negated) {
+    fails :infinity_minus_infinity
+  } else {
+    succeeds and is_sum(result, @term(), negated, wanted, rounding)
   }
 
   // However wide the gap, lining up the operands lengthens them only according to the precisions.
@@ -76,6 +81,10 @@ pub fn Float.mul(
   claim if are_finite(self, other) {
     truth = grains.true_product(@unsigned(), other.unsigned())
     succeeds and is_rounded(result, @is_negative != other.is_negative, truth, wanted, rounding)
+  } else if @is_zero() or other.is_zero() {
+    fails :zero_times_infinity
+  } else {
+    succeeds and is_exact_infinity(result, @is_negative != other.is_negative, wanted)
   }
 
   bits = precision else max(@precision, other.precision)
@@ -95,12 +104,21 @@ pub fn Float.mul_add(
   rounding: Rounding = :nearest_even,
 ) -> Rounded<Float> fails Undefined {
   spec wanted = precision else max(max(@precision, factor.precision), addend.precision)
+  spec truth = grains.true_product(@unsigned(), factor.unsigned())
+  spec term = Term {
+    is_negative: @is_negative != factor.is_negative,
+    is_infinite: not are_finite(self, factor),
+    grains: truth.grains,
+  }
 
   claim never panics except ["deep recursion"]
-  claim if are_finite(self, factor) and not addend.is_infinite() {
-    truth = grains.true_product(@unsigned(), factor.unsigned())
-    answer = with_sign(@is_negative != factor.is_negative, truth.grains) + addend.value()
-    succeeds and not truth.has_fraction and is_rounded_whole(result, answer, wanted, rounding)
+  claim if are_finite(self, factor) { not truth.has_fraction }
+  claim if term.is_infinite and (@is_zero() or factor.is_zero()) {
+    fails :zero_times_infinity
+  } else if are_opposite_infinities(term, addend.term()) {
+    fails :infinity_minus_infinity
+  } else {
+    succeeds and is_sum(result, term, addend.term(), wanted, rounding)
   }
 
   claim before Nat.shl(_, shift) {
@@ -123,8 +141,19 @@ pub fn Float.div(
   spec wanted = precision else max(@precision, divisor.precision)
 
   claim never panics except ["deep recursion"]
-  claim if are_finite(self, divisor) and divisor.unsigned() > 0 {
-    truth = grains.true_quotient(@unsigned(), divisor.unsigned())
+  claim if @is_zero() and divisor.is_zero() {
+    fails :zero_over_zero
+  } else if @is_infinite() and divisor.is_infinite() {
+    fails :infinity_over_infinity
+  } else if @is_infinite() or divisor.is_zero() {
+    succeeds and is_exact_infinity(result, @is_negative != divisor.is_negative, wanted)
+  } else {
+    truth = if divisor.is_infinite() {
+      Truth { grains: 0 }
+    } else {
+      grains.true_quotient(@unsigned(), divisor.unsigned())
+    }
+
     succeeds and is_rounded(result, @is_negative != divisor.is_negative, truth, wanted, rounding)
   }
 
@@ -150,9 +179,13 @@ pub fn Float.rem(
   spec wanted = precision else max(@precision, divisor.precision)
 
   claim never panics except ["deep recursion"]
-  claim if are_finite(self, divisor) and divisor.unsigned() > 0 {
-    truth = Truth { grains: @unsigned() % divisor.unsigned() }
-    succeeds and is_rounded(result, @is_negative, truth, wanted, rounding)
+  claim if @is_infinite() {
+    fails :remainder_of_infinity
+  } else if divisor.is_zero() {
+    fails :remainder_by_zero
+  } else {
+    rest = if divisor.is_infinite() { @unsigned() } else { @unsigned() % divisor.unsigned() }
+    succeeds and is_rounded(result, @is_negative, Truth { grains: rest }, wanted, rounding)
   }
 
   :finite(a) = @magnitude else fail :remainder_of_infinity
@@ -174,9 +207,19 @@ pub fn Float.rem_nearest(
   spec wanted = precision else max(@precision, divisor.precision)
 
   claim never panics except ["deep recursion"]
-  claim if are_finite(self, divisor) and divisor.unsigned() > 0 {
-    answer = with_sign(@is_negative, grains.offset_from_multiple(@unsigned(), divisor.unsigned()))
-    succeeds and is_rounded_whole(result, answer, wanted, rounding)
+  claim if @is_infinite() {
+    fails :remainder_of_infinity
+  } else if divisor.is_zero() {
+    fails :remainder_by_zero
+  } else {
+    rest = if divisor.is_infinite() {
+      @unsigned()
+    } else {
+      grains.offset_from_multiple(@unsigned(), divisor.unsigned())
+    }
+
+    answer = with_sign(@is_negative, rest)
+    succeeds and is_rounded_whole(result, answer, @is_negative, wanted, rounding)
   }
 
   :finite(a) = @magnitude else fail :remainder_of_infinity
@@ -194,7 +237,11 @@ pub fn Float.sqrt(
   precision: Precision? = none,
   rounding: Rounding = :nearest_even,
 ) -> Rounded<Float> fails Undefined {
-  claim if not @is_infinite() and @value() >= 0 {
+  claim if @is_negative and not @is_zero() {
+    fails :root_of_negative
+  } else if @is_infinite() {
+    succeeds and is_exact_infinity(result, false, precision else @precision)
+  } else {
     truth = grains.true_root(@unsigned())
     succeeds and is_rounded(result, @is_negative, truth, precision else @precision, rounding)
   }
@@ -223,8 +270,17 @@ fn signed_sum(
   bits: Precision,
   rounding: Rounding,
 ) -> Rounded<Float> fails Undefined {
+  spec first = left.term(is_left_negative)
+  spec second = right.term(is_right_negative)
+
   proved require left.is_within(2), right.is_within(2)
+
   claim never panics
+  claim if are_opposite_infinities(first, second) {
+    fails :infinity_minus_infinity
+  } else {
+    succeeds and is_sum(result, first, second, bits, rounding)
+  }
 
   signs_agree = is_left_negative == is_right_negative
   if left is :infinite and right is :infinite and not signs_agree { fail :infinity_minus_infinity }

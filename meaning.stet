@@ -58,16 +58,59 @@ internal spec fn is_rounded(
     and accuracy == round.true_note(is_negative, truth, value.unsigned())
 }
 
-// The same, for a signed answer that's a whole number of grains. If that's 0, it allows either
-// sign.
+// The same, for a signed answer that's a whole number of grains. A 0 has no sign of its own, so
+// that's given too.
 spec fn is_rounded_whole(
   rounded: Rounded<Float>,
   answer: Int,
+  is_zero_negative: Bool,
   precision: Int,
   rounding: Rounding,
 ) -> Bool {
-  is_negative = if answer == 0 { rounded.value.is_negative } else { answer < 0 }
+  is_negative = if answer == 0 { is_zero_negative } else { answer < 0 }
   is_rounded(rounded, is_negative, Truth { grains: max(answer, -answer) }, precision, rounding)
+}
+
+// Whether a result is the infinity with that sign and precision, and is noted as exact.
+spec fn is_exact_infinity(rounded: Rounded<Float>, is_negative: Bool, precision: Int) -> Bool {
+  rounded.value.is_infinite()
+    and rounded.value.is_negative == is_negative
+    and rounded.value.precision == precision
+    and rounded.accuracy == :exact
+}
+
+// An operand of a sum, which may be an unrounded product. An infinity's `grains` mean nothing.
+spec data Term { is_negative: Bool, is_infinite: Bool, grains: Int }
+
+spec fn Magnitude.term(self, is_negative: Bool) -> Term {
+  Term { is_negative, is_infinite: self is :infinite, grains: @value() }
+}
+
+spec fn Float.term(self) -> Term { @magnitude.term(@is_negative) }
+
+spec fn are_opposite_infinities(a: Term, b: Term) -> Bool {
+  a.is_infinite and b.is_infinite and a.is_negative != b.is_negative
+}
+
+// Whether a result is IEEE 754's sum of two terms that have one.
+spec fn is_sum(
+  rounded: Rounded<Float>,
+  a: Term,
+  b: Term,
+  precision: Int,
+  rounding: Rounding,
+) -> Bool {
+  if a.is_infinite { return is_exact_infinity(rounded, a.is_negative, precision) }
+  if b.is_infinite { return is_exact_infinity(rounded, b.is_negative, precision) }
+
+  answer = with_sign(a.is_negative, a.grains) + with_sign(b.is_negative, b.grains)
+  is_zero_negative = if rounding == :toward_negative {
+    a.is_negative or b.is_negative
+  } else {
+    a.is_negative and b.is_negative
+  }
+
+  is_rounded_whole(rounded, answer, is_zero_negative, precision, rounding)
 }
 
 spec fn are_finite(a: Float, b: Float) -> Bool { not a.is_infinite() and not b.is_infinite() }
