@@ -51,11 +51,15 @@ pub data Parts { mantissa: Integer, exponent: Int }
 
 // Returns +0. For -0, call `neg` on it.
 pub fn Float.zero(precision: Precision) -> Float {
+  claim result.is_zero() and not result.is_negative and result.precision == precision
+
   Float { precision, is_negative: false, magnitude: :finite(Dyadic.zero()) }
 }
 
 // Returns the positive infinity.
 pub fn Float.infinity(precision: Precision) -> Float {
+  claim result.is_infinite() and not result.is_negative and result.precision == precision
+
   Float { precision, is_negative: false, magnitude: :infinite }
 }
 
@@ -113,8 +117,11 @@ pub fn Float.with_precision(
   rounding: Rounding = :nearest_even,
 ) -> Rounded<Float> {
   claim never panics
-  claim @is_infinite()
-    or is_rounded(result, @is_negative, Truth { grains: @unsigned() }, precision, rounding)
+  claim if @is_infinite() {
+    is_exact_infinity(result, @is_negative, precision)
+  } else {
+    is_rounded(result, @is_negative, Truth { grains: @unsigned() }, precision, rounding)
+  }
 
   // Raising a value's precision never changes it.
   claim if precision >= @precision {
@@ -140,16 +147,30 @@ pub fn Float.is_zero(self) -> Bool {
 pub fn Float.is_infinite(self) -> Bool { @magnitude is :infinite }
 
 // Flips the sign, even of a zero.
-pub fn Float.neg(take self) -> Float { Float { ..self, is_negative: not @is_negative } }
+pub fn Float.neg(take self) -> Float {
+  claim result.is_negative != (old self).is_negative and differ_only_in_sign(result, old self)
+
+  Float { ..self, is_negative: not @is_negative }
+}
 
 // Clears the sign.
-pub fn Float.abs(take self) -> Float { Float { ..self, is_negative: false } }
+pub fn Float.abs(take self) -> Float {
+  claim not result.is_negative and differ_only_in_sign(result, old self)
+
+  Float { ..self, is_negative: false }
+}
 
 // Returns -1, 0 or 1, as this value is less than, equal to or greater than the other. Precisions
 // play no part, and -0 equals +0.
 pub fn Float.compare(self, other: Float) -> Int {
+  spec gap = if are_finite(self, other) {
+    @value() - other.value()
+  } else {
+    @infinite_sign() - other.infinite_sign()
+  }
+
   claim never panics
-  claim @is_infinite() or other.is_infinite() or result == max(-1, min(1, @value() - other.value()))
+  claim result == max(-1, min(1, gap))
 
   if @is_zero() and other.is_zero() { return 0 }
   order = if @is_negative == other.is_negative { @magnitude.compare(other.magnitude) } else { 1 }

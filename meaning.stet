@@ -114,3 +114,10 @@ spec fn is_sum(
 }
 
 spec fn are_finite(a: Float, b: Float) -> Bool { not a.is_infinite() and not b.is_infinite() }
+
+// -1 or 1 for an infinity, and 0 for anything between them.
+spec fn Float.infinite_sign(self) -> Int { with_sign(@is_negative, Int(@is_infinite())) }
+
+spec fn differ_only_in_sign(a: Float, b: Float) -> Bool {
+  a.precision == b.precision and a.is_infinite() == b.is_infinite() and a.unsigned() == b.unsigned()
+}
