@@ -1,8 +1,8 @@
 // Each operation claims `is_rounded`, which is a recipe and could be a wrong one. These laws say
 // what it guarantees with no recipe, by comparing the result with every other float.
 
-import ./anyfloat { Float, Precision, Rounded, Rounding, is_rounded }
-import ./core/grains { Truth }
+import ./anyfloat { Float, Precision, Rounded, Rounding, exponent_limit, is_rounded }
+import ./core/grains { Truth, top_of, two_to }
 
 // A bound is never on the wrong side of the true answer, and its note is true.
 pub proof fn errs_on_the_chosen_side(
@@ -72,6 +72,74 @@ pub proof fn none_is_nearer(
   claim distance(truth, rounded.value) <= distance(truth, other)
 
   anyfloat.is_outside_neighbors(other, truth)
+}
+
+// If another float is just as near, the tie goes to the even one, or away from zero if that's
+// chosen.
+pub proof fn ties_go_the_chosen_way(
+  rounded: Rounded<Float>,
+  is_negative: Bool,
+  truth: Truth,
+  rounding: Rounding,
+  other: Float,
+) {
+  spec is_outer = rounded.value.unsigned() > other.unsigned()
+
+  require truth.grains >= 0, not other.is_infinite(), not rounded.value.is_infinite()
+  require is_rounded(rounded, is_negative, truth, other.precision, rounding)
+  require other.unsigned() != rounded.value.unsigned()
+  require distance(truth, other) == distance(truth, rounded.value)
+
+  claim if rounding == :nearest_away { is_outer }
+  claim if rounding == :nearest_even {
+    if other.is_zero() or rounded.value.is_zero() {
+      not is_outer
+    } else if other.precision == 1 {
+      // Both are odd.
+      is_outer
+    } else {
+      is_even(rounded.value)
+    }
+  }
+
+  anyfloat.is_outside_neighbors(other, truth)
+  anyfloat.even_count_is_even(truth, other.precision, rounded.value.unsigned())
+}
+
+// In rounding to nearest, an answer becomes an infinity just when it's at least halfway from the
+// largest value to the next power of two.
+pub proof fn overflows_from_halfway(
+  rounded: Rounded<Float>,
+  is_negative: Bool,
+  truth: Truth,
+  precision: Precision,
+  rounding: Rounding,
+) {
+  spec halfway = two_to(exponent_limit) - two_to(exponent_limit - precision - 1)
+
+  require truth.grains >= 0, rounding is :nearest_even | :nearest_away
+  require is_rounded(rounded, is_negative, truth, precision, rounding)
+
+  claim rounded.value.is_infinite() == (truth.versus(halfway) >= 0)
+
+  anyfloat.last_tie_overflows(is_negative, truth, precision, rounding)
+}
+
+// A result has the chosen precision and the answer's sign, even if it overflows or underflows.
+pub proof fn keeps_sign_and_precision(
+  rounded: Rounded<Float>,
+  is_negative: Bool,
+  truth: Truth,
+  precision: Precision,
+  rounding: Rounding,
+) {
+  require truth.grains >= 0, is_rounded(rounded, is_negative, truth, precision, rounding)
+  claim rounded.value.is_negative == is_negative and rounded.value.precision == precision
+}
+
+// Whether the last of a float's bits is 0, when it's written out to its full precision.
+spec fn is_even(x: Float) -> Bool {
+  x.unsigned() / two_to(top_of(x.unsigned()) - x.precision) % 2 == 0
 }
 
 // In half grains, where any fraction of a grain counts as a half.

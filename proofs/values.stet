@@ -79,3 +79,92 @@ proof fn is_at_most_largest(number: Dyadic, precision: Precision) {
     grains.two_to_splits(exponent_limit, place)
   }
 }
+
+// A neighbor that's an even number of steps has an even mantissa, even in the next octave.
+internal proof fn even_count_is_even(truth: Truth, precision: Precision, neighbor: Int) {
+  spec top = top_of(truth.grains)
+  spec step = two_to(top - precision)
+  spec count = truth.grains / step
+
+  require truth.grains >= 0
+
+  claim if top > -exponent_limit
+      and precision > 1
+      and neighbor == (count + count % 2) * step
+      and neighbor < two_to(exponent_limit) {
+    neighbor / two_to(top_of(neighbor) - precision) % 2 == 0
+  }
+
+  claim if top > -exponent_limit { count > 0 }
+  claim if top > -exponent_limit and precision == 1 { count == 1 }
+  claim if top <= -exponent_limit { truth.grains < two_to(-exponent_limit) }
+
+  grains.top_decides(truth.grains, -exponent_limit)
+  if top <= -exponent_limit { return }
+  fills_precision(truth.grains, precision)
+  if neighbor != (count + count % 2) * step or precision == 1 { return }
+  grains.two_to_doubles(top + 1)
+  grains.top_decides(neighbor, top - 1)
+  grains.top_decides(neighbor, top)
+  grains.top_decides(neighbor, top + 1)
+  if neighbor < two_to(top) {
+    prove top_of(neighbor) == top
+  } else {
+    prove neighbor == two_to(top)
+    prove top_of(neighbor) == top + 1
+    grains.two_to_splits(top, top + 1 - precision)
+  }
+}
+
+// A number has as many bits from its last place up as the precision says.
+proof fn fills_precision(n: Int, precision: Precision) {
+  spec top = top_of(n)
+  spec step = two_to(top - precision)
+  spec least = big.power(2, precision - 1)
+
+  require n >= 0, top > -exponent_limit
+
+  claim two_to(top - 1) == least * step and two_to(top) == 2 * least * step
+  claim least <= n / step < 2 * least
+
+  grains.two_to_splits(top - 1, top - precision)
+  grains.two_to_doubles(top)
+  grains.top_decides(n, top)
+  grains.top_decides(n, top - 1)
+}
+
+// The largest value has an odd mantissa, so a tie just above it goes outward.
+internal proof fn last_tie_overflows(
+  is_negative: Bool,
+  truth: Truth,
+  precision: Precision,
+  rounding: Rounding,
+) {
+  spec place = last_place(truth.grains, precision)
+  spec chosen = round.chosen_multiple(is_negative, truth, two_to(place), rounding)
+
+  require truth.grains >= 0, rounding is :nearest_even | :nearest_away
+
+  claim (chosen >= two_to(exponent_limit))
+    == (truth.grains >= two_to(exponent_limit) - two_to(exponent_limit - precision - 1))
+
+  top = top_of(truth.grains)
+  grains.top_decides(truth.grains, exponent_limit)
+  grains.top_decides(truth.grains, exponent_limit - 1)
+  if top < exponent_limit {
+    grains.two_to_doubles(exponent_limit)
+    grains.two_to_grows(exponent_limit - precision - 1, exponent_limit - 1)
+    grains.two_to_splits(exponent_limit - 1, place)
+    round.stops_at_multiple(
+      is_negative,
+      truth,
+      two_to(place),
+      rounding,
+      big.power(2, exponent_limit - 1 - place),
+    )
+  } else {
+    fills_precision(truth.grains, precision)
+    grains.two_to_grows(exponent_limit, top - 1)
+    grains.two_to_doubles(place)
+  }
+}
