@@ -11,6 +11,7 @@ import big { Integer, Nat }
 import ./core/digits
 import ./core/dyadic { Dyadic, Truncated }
 import ./core/grains { Truth, top_of, two_to }
+import ./core/mantissas
 import ./core/numerals
 import ./core/products
 import ./core/remainders
@@ -102,10 +103,18 @@ pub fn Float.from_int(
 
 // Returns the exact value with an odd mantissa, 0 * 2^0 for either zero, or none for an infinity.
 pub fn Float.parts(self) -> Parts? {
+  claim never panics
+  claim (result is none) == @is_infinite()
+  claim if result is some(parts) {
+    parts.mantissa.value() * two_to(parts.exponent) == @value()
+      and if @is_zero() { parts.exponent == 0 } else { parts.mantissa.value() % 2 != 0 }
+  }
+
   :finite(number) = @magnitude else return none
-  zeros = number.mantissa.trailing_zeros()
+  zeros = mantissas.trailing_zeros(number.mantissa)
     else return Parts { mantissa: Integer.from_int(0), exponent: 0 }
 
+  proof grains.two_to_splits(number.exponent + zeros, number.exponent)
   mantissa = Integer.from_sign_and_magnitude(@is_negative, number.mantissa.shr(zeros))
   Parts { mantissa, exponent: number.exponent + zeros }
 }

@@ -49,7 +49,25 @@ pub fn Float.to_f64(self, rounding: Rounding = :nearest_even) -> Rounded<F64> {
 
 // Rounds to a whole number, or returns none if that doesn't fit in an Int.
 pub fn Float.to_int(self, rounding: Rounding = :nearest_even) -> Rounded<Int>? {
+  spec truth = Truth { grains: @unsigned() }
+  spec chosen = round.chosen_multiple(@is_negative, truth, two_to(0), rounding)
+  spec wanted = with_sign(@is_negative, chosen / two_to(0))
+
+  claim never panics
+  claim (result is none) == (@is_infinite() or not Int.min_value() <= wanted <= Int.max_value())
+  claim if result is some(rounded) {
+    rounded.value == wanted and rounded.accuracy == round.true_note(@is_negative, truth, chosen)
+  }
+
   :finite(kept) = @magnitude else return none
+  proof {
+    prove Truncated { kept }.leads(truth)
+    kept.is_below_top(64)
+    grains.two_to_splits(64, 0)
+    big.power_of_two_is_shift(64)
+    round.stops_at_multiple(@is_negative, truth, two_to(0), rounding, 1 << 64)
+  }
+
   if not kept.is_zero() and kept.top() > 64 { return none }
 
   Rounded { value, accuracy } = round.to_place(@is_negative, Truncated { kept }, 0, rounding)

@@ -3,12 +3,13 @@
 
 part of anyfloat
 
-// Whether a number has no more bits than the precision, and is within the exponent's range.
+// Whether a number has no more bits than the precision, and is within the exponent's range. A
+// zero's exponent isn't positive, since `to_int` shifts by it.
 spec fn can_hold(precision: Int, number: Dyadic) -> Bool {
   top = number.exponent + number.width()
   number.width() <= precision
     and -exponent_limit <= top <= exponent_limit
-    and (top > -exponent_limit or number.value() == 0)
+    and if number.value() == 0 { top <= 0 } else { top > -exponent_limit }
 }
 
 spec fn Magnitude.value(self) -> Int {

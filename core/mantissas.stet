@@ -15,6 +15,22 @@ pub fn has_low_bits(number: Nat, count: Size) -> Bool {
   limb % (u64(1) << bits) != 0 or number.limbs[..skipped].any(lower => lower != 0)
 }
 
+// How many times 2 divides the number, or none for zero. big's own count isn't proved.
+pub fn trailing_zeros(number: Nat) -> Int? {
+  claim (result is none) == (number.value() == 0)
+  claim if result is some(count) {
+    0 <= count < big.bit_size(number.value())
+      and number.value() % power(2, count) == 0
+      and number.value() / power(2, count) % 2 == 1
+  }
+
+  proof only_zeros_are_zero(number.limbs)
+  at = try number.limbs.find_where(limb => limb != 0)
+  count = 64 * at + number.limbs[at].trailing_zeros()
+  proof lowest_one(number.limbs, at, number.limbs[at].trailing_zeros())
+  count
+}
+
 pub fn plus_one(take number: Nat) -> Nat {
   claim result.value() == (old number).value() + 1
 

@@ -72,3 +72,25 @@ proof fn shift_divides(before: [u64], after: [u64], bits: Int) {
 
   if after.size > 1 { shift_divides(before[1..], after[1..], bits) }
 }
+
+// A number's lowest one is that of its first limb that isn't zero.
+proof fn lowest_one(limbs: [u64], at: Int, bits: Int) {
+  spec value = limbs_value(limbs)
+  spec count = 64 * at + bits
+
+  require 0 <= at < limbs.size, limbs[at] != 0, every limb in limbs[..at] { limb == 0 }
+  require bits == limbs[at].trailing_zeros()
+
+  claim value % power(2, count) == 0 and value / power(2, count) % 2 == 1
+  claim count < big.bit_size(value)
+
+  prove bits < 64
+  prove limbs[at] % (1 << bits) == 0 and limbs[at] / (1 << bits) % 2 == 1 by { cases bits }
+  cut_at_bit(limbs, count)
+  prove (limbs[at] + (1 << 64) * limbs_value(limbs[at + 1..])) / (1 << bits) % 2 == 1 by {
+    cases bits
+  }
+
+  big.bit_size_upper_bound(value)
+  if big.bit_size(value) <= count { big.power_of_two_is_monotonic(big.bit_size(value), count) }
+}
