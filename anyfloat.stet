@@ -5,7 +5,7 @@
 
 pub module
 
-part arithmetic, machine, meaning, text, proofs/values
+part arithmetic, machine, meaning, text, proofs/machine, proofs/values
 
 import big { Integer, Nat }
 import ./core/digits

@@ -9,6 +9,36 @@ const f64_exponent_limit = 1024
 // The weight of a normal F64's leading bit, which isn't stored. The exponent's field starts here.
 const f64_leading_bit: u64 = 1 << 52
 
+// The magnitude of a finite F64, from its fields as IEEE 754 defines them.
+spec fn f64_magnitude(bits: Int) -> Int {
+  (field, fraction) = (bits / (1 << 52) % 2048, bits % (1 << 52))
+  if field == 0 { fraction * two_to(-1074) } else { ((1 << 52) + fraction) * two_to(field - 1075) }
+}
+
+spec fn has_sign_bit(number: F64) -> Bool { number.bits() >= 1 << 63 }
+
+// As `is_rounded`, for an F64. It has 53 bits, none of them below 2^-1074, and is under 2^1024.
+spec fn is_rounded_f64(
+  rounded: Rounded<F64>,
+  is_negative: Bool,
+  truth: Truth,
+  rounding: Rounding,
+) -> Bool {
+  Rounded { value, accuracy } = rounded
+  step = two_to(max(top_of(truth.grains) - 53, -1074))
+  chosen = round.chosen_multiple(is_negative, truth, step, rounding)
+  overflows = chosen >= two_to(1024)
+  if overflows and not is_inward(rounding, is_negative) {
+    return not value.is_finite()
+      and accuracy == if is_negative { :rounded_down } else { :rounded_up }
+  }
+
+  magnitude = if overflows { two_to(1024) - two_to(1024 - 53) } else { chosen }
+  value.is_finite()
+    and f64_magnitude(value.bits()) == magnitude
+    and accuracy == round.true_note(is_negative, truth, magnitude)
+}
+
 // Converts an F64, which is exact at the default precision. An F64 such as 0.1 has already been
 // rounded to 53 bits, so use `parse` for a decimal constant.
 pub fn Float.from_f64(
@@ -16,6 +46,17 @@ pub fn Float.from_f64(
   precision: Precision = f64_precision,
   rounding: Rounding = :nearest_even,
 ) -> Rounded<Float> fails Undefined {
+  spec truth = Truth { grains: f64_magnitude(number.bits()) }
+
+  claim never panics
+  claim if number.is_nan() {
+    fails :not_a_number
+  } else if number.is_finite() {
+    succeeds and is_rounded(result, has_sign_bit(number), truth, precision, rounding)
+  } else {
+    succeeds and is_exact_infinity(result, has_sign_bit(number), precision)
+  }
+
   if number.is_nan() { fail :not_a_number }
   is_negative = number.bits() >> 63 == 1
   if not number.is_finite() { return exact_infinity(is_negative, precision) }
@@ -25,26 +66,63 @@ pub fn Float.from_f64(
   octave = max(bits / f64_leading_bit, 1) - 1
   mantissa = Nat.from_u64(bits - octave * f64_leading_bit)
   kept = Dyadic { mantissa, exponent: f64_lowest_place + Int(octave) }
+  prove bits == number.bits() % (1 << 63)
+  prove kept.value() == truth.grains
+  prove Truncated { kept }.leads(truth)
   round_once(is_negative, Truncated { kept }, precision, rounding)
 }
 
 // Rounds once to an F64, which may be a subnormal or an infinity.
 pub fn Float.to_f64(self, rounding: Rounding = :nearest_even) -> Rounded<F64> {
-  sign = if @is_negative { -1.0 } else { 1.0 }
-  :finite(kept) = @magnitude else return Rounded { value: sign * F64.infinity(), accuracy: :exact }
-  if kept.is_zero() { return Rounded { value: sign * 0.0, accuracy: :exact } }
+  spec truth = Truth { grains: @unsigned() }
+
+  claim never panics
+  claim not result.value.is_nan() and has_sign_bit(result.value) == @is_negative
+  claim if @is_infinite() {
+    not result.value.is_finite() and result.accuracy == :exact
+  } else {
+    is_rounded_f64(result, @is_negative, truth, rounding)
+  }
+
+  :finite(kept) = @magnitude
+    else return Rounded { value: @signed_f64(F64.infinity()), accuracy: :exact }
+  if kept.is_zero() { return Rounded { value: @signed_f64(0.0), accuracy: :exact } }
 
   place = max(kept.top() - f64_precision, f64_lowest_place)
   Rounded { value, accuracy } = round.to_place(@is_negative, Truncated { kept }, place, rounding)
-  if value.top() > f64_exponent_limit {
-    is_infinite = round.overflows_to_infinity(rounding, @is_negative)
-    magnitude = if is_infinite { F64.infinity() } else { F64.max_value() }
-    return Rounded { value: sign * magnitude, accuracy: round.inexact(@is_negative, is_infinite) }
+  proof {
+    prove Truncated { kept }.leads(truth)
+    kept.shares_top(truth.grains)
+    value.is_below_top(f64_exponent_limit)
+    f64_neighbors(@is_negative, truth, rounding)
   }
 
-  mantissa = value.mantissa_at(place).to_u64() else panic("it was rounded to 53 bits")
-  bits = u64(place - f64_lowest_place) * f64_leading_bit + mantissa
-  Rounded { value: sign * F64.from_bits(bits), accuracy }
+  if value.top() > f64_exponent_limit {
+    is_infinite = round.overflows_to_infinity(rounding, @is_negative)
+    last = @signed_f64(if is_infinite { F64.infinity() } else { F64.max_value() })
+    return Rounded { value: last, accuracy: round.inexact(@is_negative, is_infinite) }
+  }
+
+  Rounded { value: @signed_f64(packed_f64(value.mantissa_at(place), place)), accuracy }
+}
+
+fn Float.signed_f64(self, unsigned: F64) -> F64 {
+  proved require unsigned.bits() <= F64.infinity().bits()
+  claim result.bits() == unsigned.bits() + if @is_negative { 1 << 63 } else { 0 }
+
+  if @is_negative { -unsigned } else { unsigned }
+}
+
+// Returns mantissa * 2^place, where that's the place of the F64's last bit.
+fn packed_f64(mantissa: Nat, place: Int) -> F64 {
+  proved require fits_f64(mantissa.value(), place)
+  claim never panics
+  claim result.bits() < F64.infinity().bits()
+  claim f64_magnitude(result.bits()) == mantissa.value() * two_to(place)
+
+  proof f64_fields(mantissa.value(), place)
+  low_bits = mantissa.to_u64() else panic("it was rounded to 53 bits")
+  F64.from_bits(u64(place - f64_lowest_place) * f64_leading_bit + low_bits)
 }
 
 // Rounds to a whole number, or returns none if that doesn't fit in an Int.

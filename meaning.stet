@@ -32,6 +32,12 @@ spec fn last_place(magnitude: Int, precision: Int) -> Int {
   if top_of(magnitude) <= -exponent_limit { -exponent_limit } else { top_of(magnitude) - precision }
 }
 
+// Whether a direction leads toward zero, from an answer with this sign.
+spec fn is_inward(rounding: Rounding, is_negative: Bool) -> Bool {
+  rounding == :toward_zero
+    or rounding == if is_negative { :toward_positive } else { :toward_negative }
+}
+
 // Whether a result is the true answer rounded once, and has the right precision, sign and note.
 internal spec fn is_rounded(
   rounded: Rounded<Float>,
@@ -48,8 +54,7 @@ internal spec fn is_rounded(
   step = two_to(last_place(truth.grains, precision))
   chosen = round.chosen_multiple(is_negative, truth, step, rounding)
   overflows = chosen >= two_to(exponent_limit)
-  inward: Rounding = if is_negative { :toward_positive } else { :toward_negative }
-  if overflows and rounding != :toward_zero and rounding != inward {
+  if overflows and not is_inward(rounding, is_negative) {
     return value.is_infinite() and accuracy == if is_negative { :rounded_down } else { :rounded_up }
   }
 

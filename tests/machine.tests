@@ -52,6 +52,14 @@ test "at 53 bits, results are the processor's" (seed: u64) {
   }
 }
 
+test "an exact product becomes the processor's, even a subnormal or an infinity" (seed: u64) {
+  var rng = random.new(seed)
+  for place in [-1076, -1074, -1072, -1050, -1023, -1022, 1023, 1024] {
+    (x, y) = (rng.normal().ldexp(place / 2), rng.normal().ldexp(place - place / 2))
+    expect_same(Float.from_f64(x).value.mul(Float.from_f64(y).value, 106), x * y)
+  }
+}
+
 fn as_int(mantissa: Int, exponent: Int, rounding: Rounding) -> (Int, Accuracy)? {
   converted = try float(mantissa, exponent).to_int(rounding)
   (converted.value, converted.accuracy)
