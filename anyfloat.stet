@@ -8,6 +8,7 @@ pub module
 part arithmetic, machine, meaning, text, proofs/machine, proofs/values
 
 import big { Integer, Nat }
+import cost
 import ./core/digits
 import ./core/dyadic { Dyadic, Truncated }
 import ./core/grains { Truth, top_of, two_to }
@@ -201,6 +202,7 @@ fn round_once(
   rounding: Rounding,
 ) -> Rounded<Float> {
   require not answer.has_more or answer.kept.mantissa.bit_length() > precision
+  claim cost.memory() <= (old answer).kept.width() + precision + 1000
   claim every truth: Truth {
     if (old answer).leads(truth) { is_rounded(result, is_negative, truth, precision, rounding) }
   } by {
@@ -247,11 +249,15 @@ fn overflow(is_negative: Bool, precision: Precision, rounding: Rounding) -> Roun
 
 fn largest(precision: Precision) -> Dyadic {
   claim can_hold(precision, result)
+  claim cost.memory() <= precision + 500
   claim result.value() == two_to(exponent_limit) - two_to(exponent_limit - precision)
 
   proof grains.two_to_splits(exponent_limit, exponent_limit - precision)
   proof grains.size_decides(big.power(2, precision) - 1, precision)
-  all_ones = Integer.from_int(1).shl(precision).sub_int(1)
+  too_large = Integer.from_int(1).shl(precision)
+  proof grains.size_decides(too_large.value(), precision + 1)
+  proof grains.limbs_are_few(too_large.magnitude)
+  all_ones = too_large.sub_int(1)
   Dyadic { mantissa: all_ones.magnitude, exponent: exponent_limit - precision }
 }
 

@@ -37,8 +37,9 @@ pub fn Float.add(
     succeeds and is_sum(result, @term(), other.term(), wanted, rounding)
   }
 
-  // However wide the gap, lining up the operands lengthens them only according to the precisions.
+  // However wide the gap, the shifts and the bytes of memory depend only on the precisions.
   claim before Nat.shl(_, shift) { shift <= @precision + other.precision + wanted + 2 }
+  claim cost.memory() <= 3 * (@precision + other.precision + wanted) + 2000
 
   bits = precision else max(@precision, other.precision)
   signed_sum(@is_negative, @magnitude, other.is_negative, other.magnitude, bits, rounding)
@@ -61,8 +62,9 @@ pub fn Float.sub(
     succeeds and is_sum(result, @term(), negated, wanted, rounding)
   }
 
-  // However wide the gap, lining up the operands lengthens them only according to the precisions.
+  // However wide the gap, the shifts and the bytes of memory depend only on the precisions.
   claim before Nat.shl(_, shift) { shift <= @precision + other.precision + wanted + 2 }
+  claim cost.memory() <= 3 * (@precision + other.precision + wanted) + 2000
 
   bits = precision else max(@precision, other.precision)
   signed_sum(@is_negative, @magnitude, not other.is_negative, other.magnitude, bits, rounding)
@@ -121,6 +123,7 @@ pub fn Float.mul_add(
     succeeds and is_sum(result, term, addend.term(), wanted, rounding)
   }
 
+  // big gives no bound on a product's memory, so test/memory.py measures this call's.
   claim before Nat.shl(_, shift) {
     shift <= @precision + factor.precision + addend.precision + wanted + 2
   }
@@ -276,6 +279,7 @@ fn signed_sum(
   proved require left.is_within(2), right.is_within(2)
 
   claim never panics
+  claim cost.memory() <= 3 * (left.width() + right.width() + bits) + 2000
   claim if are_opposite_infinities(first, second) {
     fails :infinity_minus_infinity
   } else {

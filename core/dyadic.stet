@@ -3,6 +3,7 @@
 part proofs/dyadic
 
 import big { Nat, bit_size, power }
+import cost
 import ./grains { Truth, top_of, two_to }
 
 // This has room for the exponent of a product or a quotient of two floats, and the difference of
@@ -25,6 +26,11 @@ pub spec fn Dyadic.value(self) -> Int {
 
 // How many bits the mantissa has.
 pub spec fn Dyadic.width(self) -> Int { bit_size(@mantissa.value()) }
+
+// How many places there are from the lowest bit of either number to the highest.
+pub spec fn Dyadic.span(self, other: Dyadic) -> Int {
+  max(@exponent + @width(), other.exponent + other.width()) - min(@exponent, other.exponent)
+}
 
 // Whether the number is no longer, and no further out, than a product of so many floats can be.
 pub spec fn Dyadic.is_within(self, factors: Int) -> Bool {
@@ -56,18 +62,25 @@ pub fn Dyadic.mantissa_at(self, exponent: Exponent) -> Nat {
   require exponent <= @exponent
   claim result.value() * two_to(exponent) == @value()
   claim @value() == 0 or bit_size(result.value()) == @width() + @exponent - exponent
+  claim 64 * result.limbs.size < @width() + @exponent - exponent + 64 by {
+    grains.limbs_are_few(result)
+  }
+
+  claim cost.memory() <= (@width() + @exponent - exponent) / 4 + 150
 
   proof grains.two_to_splits(@exponent, exponent)
   proof if @value() > 0 {
     grains.size_after_shift(@mantissa.value(), @exponent - exponent)
   }
 
+  proof grains.limbs_are_few(@mantissa)
   @mantissa.shl(@exponent - exponent)
 }
 
 // Returns -1, 0 or 1, as this number is less than, equal to or greater than the other.
 pub fn Dyadic.compare(self, other: Dyadic) -> Int {
   claim result == Truth { grains: @value() }.versus(other.value())
+  claim cost.memory() <= max(@width(), other.width()) / 4 + 150
 
   proof {
     @is_below_top(other.top())
@@ -90,8 +103,12 @@ pub fn Dyadic.compare(self, other: Dyadic) -> Int {
 // The exact sum, whose size grows with the gap between the exponents.
 pub fn Dyadic.add(self, other: Dyadic) -> Dyadic {
   claim result.value() == @value() + other.value()
+  claim result.width() <= @span(other) + 1 by { @sum_is_short(other, result) }
+  claim cost.memory() <= @span(other) + 400
   claim result.exponent == min(@exponent, other.exponent)
 
+  proof grains.limbs_are_few(@mantissa)
+  proof grains.limbs_are_few(other.mantissa)
   mantissa = if @exponent == other.exponent {
     @mantissa.add(other.mantissa)
   } else if @exponent > other.exponent {
@@ -107,8 +124,12 @@ pub fn Dyadic.add(self, other: Dyadic) -> Dyadic {
 pub fn Dyadic.sub(self, other: Dyadic) -> Dyadic {
   proved require @value() >= other.value()
   claim result.value() == @value() - other.value()
+  claim result.width() <= @span(other) + 1 by { @sum_is_short(other, result) }
+  claim cost.memory() <= @span(other) + 400
   claim result.exponent == min(@exponent, other.exponent)
 
+  proof grains.limbs_are_few(@mantissa)
+  proof grains.limbs_are_few(other.mantissa)
   mantissa = if @exponent == other.exponent {
     minus(@mantissa, other.mantissa)
   } else if @exponent > other.exponent {

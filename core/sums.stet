@@ -2,24 +2,29 @@
 // it will be rounded to. None takes memory according to the gap between its operands.
 
 import big { Nat }
+import cost
 import ./dyadic { Dyadic, Truncated }
 import ./grains { Truth }
 
 // Whether a result's bits lie close to its operands'.
 pub spec fn is_near(kept: Dyadic, a: Dyadic, b: Dyadic, bits: Int) -> Bool {
   min(a.exponent, b.exponent) - bits - 2 <= kept.exponent <= max(a.exponent, b.exponent)
+    and kept.width() <= a.width() + b.width() + bits + 3
 }
 
 pub fn sum(a: Dyadic, b: Dyadic, bits: Size) -> Truncated {
   proved require a.is_within(2), b.is_within(2), bits <= 1 << 40
   claim never panics
   claim is_near(result.kept, a, b, bits)
+  claim cost.memory() <= a.width() + b.width() + bits + 500
   claim result.leads(Truth { grains: a.value() + b.value() }) and result.suffices_for(bits) by {
     a.is_below_top(result.kept.exponent)
     b.is_below_top(result.kept.exponent)
   }
 
+  proof grains.limbs_are_few(b.mantissa)
   if a.is_zero() { return Truncated { kept: copy b } }
+  proof grains.limbs_are_few(a.mantissa)
   if b.is_zero() { return Truncated { kept: copy a } }
   if b.top() <= lowest_place(a, bits) { return Truncated { kept: padded(a, bits), has_more: true } }
   if a.top() <= lowest_place(b, bits) { return Truncated { kept: padded(b, bits), has_more: true } }
@@ -30,8 +35,10 @@ pub fn difference(a: Dyadic, b: Dyadic, bits: Size) -> Truncated {
   proved require a.value() > b.value(), a.is_within(2), b.is_within(2), bits <= 1 << 40
   claim never panics
   claim is_near(result.kept, a, b, bits)
+  claim cost.memory() <= a.width() + b.width() + bits + 500
   claim result.leads(Truth { grains: a.value() - b.value() }) and result.suffices_for(bits)
 
+  proof grains.limbs_are_few(a.mantissa)
   if b.is_zero() { return Truncated { kept: copy a } }
   proof a.is_below_top(a.top())
   proof b.is_below_top(a.top())

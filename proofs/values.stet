@@ -4,6 +4,10 @@ spec fn Magnitude.is_within(self, factors: Int) -> Bool {
   if self is :finite(number) { number.is_within(factors) } else { true }
 }
 
+spec fn Magnitude.width(self) -> Int {
+  if self is :finite(number) { number.width() } else { 0 }
+}
+
 // An answer that overflows is above the largest finite value.
 proof fn overflow_is_real(is_negative: Bool, truth: Truth, precision: Int, rounding: Rounding) {
   spec step = two_to(last_place(truth.grains, precision))

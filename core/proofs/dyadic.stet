@@ -29,3 +29,15 @@ pub proof fn Dyadic.is_multiple_of(self, place: Int) {
   if @value() == 0 { return }
   grains.two_to_splits(@exponent, place)
 }
+
+proof fn Dyadic.sum_is_short(self, other: Dyadic, total: Dyadic) {
+  require total.value() <= @value() + other.value(),
+    total.exponent == min(@exponent, other.exponent)
+  claim total.width() <= @span(other) + 1
+
+  top = total.exponent + @span(other)
+  @is_below_top(top)
+  other.is_below_top(top)
+  total.is_below_top(top + 1)
+  grains.two_to_doubles(top + 1)
+}

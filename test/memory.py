@@ -1,0 +1,35 @@
+#!/usr/bin/env python3
+"""Measures the heap that sums take, across gaps from narrow to nearly the widest.
+
+The claims bound a model of memory, and leave out mul_add's product. A sum that filled one of the
+middle gaps would still give the right answer, so no test of answers would notice.
+"""
+import re
+import subprocess
+from pathlib import Path
+
+CALLS = ["far.add(near)", "near.add(far)", "far.sub(near)", "near.sub(far)",
+         "near.mul_add(near.neg(), far)", "far.mul_add(near, near)", "near.mul_add(far, near)"]
+PRECISIONS = [1, 200, 100_000]
+GAPS = [0, 100, 1 << 16, 1 << 20, 1 << 24, 1 << 28, 1 << 59]
+
+
+def peak_bytes(call, bits):
+    """Returns the most heap that the call and its operands hold, at each gap."""
+    line = "; ".join([
+        f"ones = Integer.from_int(1).shl({bits}).sub_int(1)",
+        f"near = Float.from_parts(ones, 0, {bits}).value",
+        f"far = Float.from_parts(ones, each{tuple(GAPS)}, {bits}).value",
+        f"{call}.value.precision == {bits}",
+    ])
+    report = subprocess.check_output(
+        ["stet", "eval", "anyfloat.stet", "--cost", line],
+        cwd=Path(__file__).resolve().parent.parent, text=True)
+    assert f"=> true (all {len(GAPS)} cases)" in report, report
+    return [int(peak) for peak in re.findall(r"(\d+) bytes of heap", report)]
+
+
+for call in CALLS:
+    for bits in PRECISIONS:
+        for gap, peak in zip(GAPS, peak_bytes(call, bits), strict=True):
+            assert peak <= 2 * bits + 500, f"{call} took {peak} bytes at {bits} bits, {gap} apart"
