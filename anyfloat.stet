@@ -5,13 +5,13 @@
 
 pub module
 
-part arithmetic, machine, meaning, text, proofs/machine, proofs/values
+part arithmetic, machine, meaning, text, proofs/limits, proofs/machine, proofs/values
 
 import big { Integer, Nat }
 import cost
 import ./core/digits
 import ./core/dyadic { Dyadic, Truncated }
-import ./core/grains { Truth, top_of, two_to }
+import ./core/grains { Truth, top_of, true_scaling, two_to }
 import ./core/mantissas
 import ./core/numerals
 import ./core/products
@@ -72,10 +72,15 @@ pub fn Float.from_parts(
   precision: Precision,
   rounding: Rounding = :nearest_even,
 ) -> Rounded<Float> {
+  spec given = old mantissa
+  spec truth = true_scaling(given.magnitude.value() * two_to(0), 2, exponent)
+
   claim never panics
-  claim if -2 * exponent_limit <= exponent <= 2 * exponent_limit {
-    truth = Truth { grains: (old mantissa).magnitude.value() * two_to(exponent) }
-    is_rounded(result, (old mantissa).negative, truth, precision, rounding)
+  claim is_rounded(result, given.negative, truth, precision, rounding) by {
+    bound = 2 * exponent_limit
+    grains.scaling_by_two(given.magnitude.value(), max(-bound, min(bound, exponent)))
+    grains.power_grows(2, far_out, bound)
+    clamping_is_harmless(result, given.magnitude, 2, exponent, bound, rounding)
   }
 
   // Any mantissa overflows or underflows long before these bounds, so they change no result.

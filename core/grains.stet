@@ -35,6 +35,13 @@ pub spec fn true_quotient(a: Int, b: Int) -> Truth {
   ratio(a * two_to(0), b)
 }
 
+// So many grains times base^exponent. Of the two powers, the one with no positive exponent is 1.
+pub spec fn true_scaling(grains: Int, base: Int, exponent: Int) -> Truth {
+  require base > 0
+
+  ratio(grains * power(base, exponent), power(base, -exponent))
+}
+
 // a minus the nearest multiple of b, or the even one in a tie.
 pub spec fn offset_from_multiple(a: Int, b: Int) -> Int {
   require b > 0
@@ -121,4 +128,19 @@ pub proof fn limbs_are_few(n: Nat) {
   claim 64 * n.limbs.size < bit_size(n.value()) + 64
 
   prove n.bit_length() == bit_size(n.value())
+}
+
+pub proof fn power_grows(base: Int, low: Int, high: Int) {
+  require base > 0, low <= high
+  decreases high - low
+  claim power(base, low) <= power(base, high)
+
+  if low < high { power_grows(base, low, high - 1) }
+}
+
+pub proof fn scaling_by_two(n: Int, exponent: Int) {
+  require n >= 0, exponent >= grain_place
+  claim true_scaling(n * two_to(0), 2, exponent) == Truth { grains: n * two_to(exponent) }
+
+  two_to_splits(max(exponent, 0), min(exponent, 0))
 }
