@@ -63,7 +63,7 @@ pub spec fn floor_root(n: Int) -> Int {
   if next * next <= n { next } else { next - 1 }
 }
 
-spec fn ratio(dividend: Int, divisor: Int) -> Truth {
+pub spec fn ratio(dividend: Int, divisor: Int) -> Truth {
   require divisor > 0
 
   Truth { grains: dividend / divisor, has_fraction: dividend % divisor != 0 }
@@ -143,4 +143,22 @@ pub proof fn scaling_by_two(n: Int, exponent: Int) {
   claim true_scaling(n * two_to(0), 2, exponent) == Truth { grains: n * two_to(exponent) }
 
   two_to_splits(max(exponent, 0), min(exponent, 0))
+}
+
+// Two fractions compare as their cross products do.
+pub proof fn ratios_compare(a: Int, b: Int, c: Int, d: Int) {
+  require a >= 0, b > 0, c >= 0, d > 0
+  claim if a * d == c * b { ratio(a, b) == ratio(c, d) }
+  claim if a * d < c * b { ratio(c, d).versus(a / b) > 0 }
+  claim if a * d > c * b { ratio(a, b).versus(c / d) > 0 }
+
+  ratio_cancels(a, b, d)
+  ratio_cancels(c, d, b)
+}
+
+pub proof fn ratio_cancels(a: Int, b: Int, factor: Int) {
+  require a >= 0, b > 0, factor > 0
+  claim ratio(a * factor, b * factor) == ratio(a, b)
+
+  big.division_is_unique(a * factor, b * factor, a / b, a % b * factor)
 }
