@@ -16,6 +16,17 @@ pub fn Float.parse(
   precision: Precision,
   rounding: Rounding = :nearest_even,
 ) -> Rounded<Float> fails InvalidNumber {
+  spec rest = numerals.after_sign(text)
+
+  claim if rest.equals_no_case_ascii("inf") or rest.equals_no_case_ascii("infinity") {
+    succeeds and is_exact_infinity(result, text.starts_with("-"), precision)
+  } else if numerals.spelled_by(rest) is some(exact) {
+    truth = true_scaling(exact.digits * two_to(0), 10, exact.tens)
+    succeeds and is_rounded(result, text.starts_with("-"), truth, precision, rounding)
+  } else {
+    fails
+  }
+
   (is_negative, unsigned) = numerals.split_sign(text)
   if unsigned.equals_no_case_ascii("inf") or unsigned.equals_no_case_ascii("infinity") {
     return exact_infinity(is_negative, precision)
@@ -24,7 +35,14 @@ pub fn Float.parse(
   numeral = numerals.read_unsigned(unsigned) else fail InvalidNumber {}
   digits = Dyadic { mantissa: numeral.digits, exponent: 0 }
   answer = scaling.times_power_of_ten(digits, numeral.tens, precision)
-  round_once(is_negative, answer, precision, rounding)
+  rounded = round_once(is_negative, answer, precision, rounding)
+  proof if numerals.spelled_by(rest) is some(exact) {
+    ten_is_over_eight(scaling.max_tens)
+    grains.power_grows(2, far_out, 3 * scaling.max_tens)
+    clamping_is_harmless(rounded, digits.mantissa, 10, exact.tens, scaling.max_tens, rounding)
+  }
+
+  rounded
 }
 
 // Rounds once to this many significant digits, and writes them as in "-1.250e-3". An infinity is

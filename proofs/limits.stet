@@ -91,3 +91,13 @@ proof fn rounds_alike(is_negative: Bool, truth: Truth, precision: Precision, rou
     grains.top_decides(truth.grains, -exponent_limit)
   }
 }
+
+proof fn ten_is_over_eight(count: Int) {
+  require count >= 0
+  claim big.power(10, count) >= big.power(2, 3 * count)
+
+  if count > 0 {
+    ten_is_over_eight(count - 1)
+    big.exponents_add(2, 3 * (count - 1), 3)
+  }
+}
