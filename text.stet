@@ -52,6 +52,14 @@ pub fn Float.to_decimal(
   count: Precision,
   rounding: Rounding = :nearest_even,
 ) -> Rounded<Text> {
+  claim result.value.starts_with("-") == @is_negative
+  claim if @is_infinite() {
+    numerals.after_sign(result.value) == "inf" and result.accuracy == :exact
+  } else {
+    numerals.spelled_by(numerals.after_sign(result.value)) is some(written)
+      and digits.is_rounded(written, result.accuracy, @is_negative, @unsigned(), count, rounding)
+  }
+
   :finite(number) = @magnitude else return Rounded { value: @signed("inf"), accuracy: :exact }
   Rounded { value, accuracy } = digits.rounded(@is_negative, number, count, rounding)
   Rounded { value: @signed(value.scientific()), accuracy }
@@ -66,5 +74,9 @@ pub Float is Shown {
 }
 
 fn Float.signed(self, unsigned: Str) -> Text {
+  claim if numerals.after_sign(unsigned) == unsigned {
+    result.starts_with("-") == @is_negative and numerals.after_sign(result) == unsigned
+  }
+
   if @is_negative { "-{unsigned}" } else { unsigned }
 }

@@ -1,8 +1,12 @@
 // Works out the decimal digits of a magnitude, and lays them out.
 
-import big { Nat }
+part proofs/digits
+
+import big { Nat, power }
 import ./dyadic { Dyadic, Truncated }
-import ./rounding as round { Dropped, Rounded, Rounding }
+import ./grains { Truth, ratio, true_scaling, two_to }
+import ./numerals { Spelled, are_digits, spelled_by }
+import ./rounding as round { Accuracy, Dropped, Rounded, Rounding }
 import ./scaling { Tens, times_power_of_ten }
 
 // The logarithm of 2 in base 10, times 2^64.
@@ -11,6 +15,53 @@ const scaled_log10_of_2 = 5_553_023_288_523_357_132
 // Significant digits, and the power of ten of the first one.
 pub data Digits { text: Text, exponent: Int }
 
+pub spec fn Digits.spelled(self) -> Spelled {
+  Spelled { digits: value_of_digits(@text, 10), tens: @exponent + 1 - @text.size }
+}
+
+pub spec fn Digits.is_valid(self) -> Bool { @text.size > 0 and are_digits(@text) }
+
+// A magnitude that's given in grains, counted in steps of 10^tens instead.
+pub spec fn in_steps(magnitude: Int, tens: Int) -> Truth {
+  ratio(magnitude * power(10, -tens), power(10, tens) * two_to(0))
+}
+
+// Whether a decimal is a magnitude rounded once to `count` significant digits, with the right note.
+pub spec fn is_rounded(
+  written: Spelled,
+  accuracy: Accuracy,
+  is_negative: Bool,
+  magnitude: Int,
+  count: Int,
+  rounding: Rounding,
+) -> Bool {
+  if magnitude == 0 { return written.digits == 0 and accuracy == :exact }
+  written.digits > 0 and decimal(written.digits).size == count and any tens: Int {
+    is_rounded_in_steps(written, accuracy, is_negative, magnitude, count, rounding, tens)
+  }
+}
+
+// It's judged in steps of 10^tens. Any will do that are finer than the last digit that's kept.
+pub spec fn is_rounded_in_steps(
+  written: Spelled,
+  accuracy: Accuracy,
+  is_negative: Bool,
+  magnitude: Int,
+  count: Int,
+  rounding: Rounding,
+  tens: Int,
+) -> Bool {
+  opaque
+
+  truth = in_steps(magnitude, tens)
+  spare = decimal(max(truth.grains, 0)).size - count
+  chosen = round.chosen_multiple(is_negative, truth, power(10, spare), rounding)
+  spare > 0
+    and written.tens >= tens
+    and written.digits * power(10, written.tens - tens) == chosen
+    and accuracy == round.true_note(is_negative, truth, chosen)
+}
+
 // Rounds to exactly `count` significant digits.
 pub fn rounded(
   is_negative: Bool,
@@ -18,13 +69,35 @@ pub fn rounded(
   count: Size,
   rounding: Rounding,
 ) -> Rounded<Digits> {
+  require count >= 1
+  claim result.value.is_valid()
+  claim is_rounded(
+    result.value.spelled(),
+    result.accuracy,
+    is_negative,
+    number.value(),
+    count,
+    rounding,
+  )
+
+  proof zeros_are_zero("0".repeat(count))
   if number.is_zero() {
     return Rounded { value: Digits { text: "0".repeat(count), exponent: 0 }, accuracy: :exact }
   }
 
   grid = Grid.under(number, count)
   Rounded { value, accuracy } = grid.measure(number).rounded(is_negative, count, rounding)
-  Rounded { value: grid.digits(value, count), accuracy }
+  written = grid.digits(value, count)
+  prove is_rounded_in_steps(
+    written.spelled(),
+    accuracy,
+    is_negative,
+    number.value(),
+    count,
+    rounding,
+    grid.tens,
+  )
+  Rounded { value: written, accuracy }
 }
 
 // The fewest digits that round back to the number at this precision. If there are several such
@@ -96,6 +169,13 @@ pub fn Digits.compact(self) -> Text {
 
 // As in "1.50e-3".
 pub fn Digits.scientific(self) -> Text {
+  claim if @is_valid() {
+    spelled_by(result) == some(@spelled()) and result.size > 0 and result[0].is_digit()
+  } by {
+    int_reads_back(@exponent, 0)
+    scientific_spells(result, @text[..1], @text[1..], signed_decimal(@exponent))
+  }
+
   point = if @text.size > 1 { "." } else { "" }
   "{@text[..1]}{point}{@text[1..]}e{@exponent}"
 }
@@ -114,12 +194,22 @@ fn Grid.under(number: Dyadic, count: Size) -> Grid {
 }
 
 fn Grid.measure(self, number: Dyadic) -> Measure {
+  claim result.truth() == in_steps(number.value(), @tens)
+
+  proof steps_of_scaling(number.value(), @tens)
   whole = round.to_place(false, times_power_of_ten(number, -@tens, @bits), 0, :toward_zero)
   Measure { steps: whole.value.mantissa_at(0), has_more: whole.accuracy != :exact }
 }
 
 fn Grid.digits(self, steps: Nat, count: Size) -> Digits {
+  proved require count >= 1, is_cut_after(steps.value(), count)
+  claim result.is_valid() and result.spelled().digits > 0
+  claim decimal(result.spelled().digits).size == count
+  claim result.spelled().tens >= @tens
+    and result.spelled().digits * power(10, result.spelled().tens - @tens) == steps.value()
+
   text = steps.decimal()
+  proof leading_digits(steps.value(), text.size - count)
   Digits { text: text[..count], exponent: @tens + text.size - 1 }
 }
 
@@ -131,7 +221,24 @@ fn Measure.last_step(self, is_inclusive: Bool) -> Nat {
 
 // Rounds the steps so that only zeros follow their first `count` digits.
 fn Measure.rounded(self, is_negative: Bool, count: Size, rounding: Rounding) -> Rounded<Nat> {
-  unit = Nat.from_u64(10).pow(@steps.decimal().size - count)
+  spec spare = decimal(@steps.value()).size - count
+
+  proved require count >= 1
+  claim spare > 0
+    and result.value.value()
+      == round.chosen_multiple(is_negative, @truth(), power(10, spare), rounding)
+    and result.accuracy == round.true_note(is_negative, @truth(), result.value.value())
+  claim is_cut_after(result.value.value(), count) by {
+    rounding_cuts(is_negative, @truth(), count, rounding)
+  }
+
+  // Without a digit to drop, there's no telling which neighbor is nearer. The estimate in
+  // `Grid.under` leaves one, but that isn't proved.
+  dropped_digits = @steps.decimal().size - count
+  if dropped_digits < 1 { panic("the grid is too coarse") }
+
+  unit = Nat.from_u64(10).pow(dropped_digits)
+  prove unit.value() == 10 * power(10, spare - 1)
   division = @steps.div_rem(unit) else panic("a power of ten isn't zero")
   if division.remainder.is_zero() and not @has_more {
     return Rounded { value: @steps, accuracy: :exact }
