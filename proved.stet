@@ -3,6 +3,7 @@
 
 import ./anyfloat { Float, Precision, Rounded, Rounding, exponent_limit, is_rounded }
 import ./core/grains { Truth, top_of, two_to }
+import ./core/numerals { after_sign, spelled_by }
 
 // A bound is never on the wrong side of the true answer, and its note is true.
 pub proof fn errs_on_the_chosen_side(
@@ -135,6 +136,21 @@ pub proof fn keeps_sign_and_precision(
 ) {
   require truth.grains >= 0, is_rounded(rounded, is_negative, truth, precision, rounding)
   claim rounded.value.is_negative == is_negative and rounded.value.precision == precision
+}
+
+// What a value prints as reads back as that value, at its precision.
+pub proof fn printed_text_reads_back(x: Float) {
+  claim if x.text() returns text and Float.parse(text, x.precision) returns back {
+    back.value.is_negative == x.is_negative
+      and back.value.is_infinite() == x.is_infinite()
+      and back.value.unsigned() == x.unsigned()
+  }
+
+  if x.text() returns text
+      and not x.is_infinite()
+      and spelled_by(after_sign(text)) is some(written) {
+    anyfloat.limits_keep_nearest(x, written.truth())
+  }
 }
 
 // Whether the last of a float's bits is 0, when it's written out to its full precision.

@@ -21,8 +21,7 @@ pub fn Float.parse(
   claim if rest.equals_no_case_ascii("inf") or rest.equals_no_case_ascii("infinity") {
     succeeds and is_exact_infinity(result, text.starts_with("-"), precision)
   } else if numerals.spelled_by(rest) is some(exact) {
-    truth = true_scaling(exact.digits * two_to(0), 10, exact.tens)
-    succeeds and is_rounded(result, text.starts_with("-"), truth, precision, rounding)
+    succeeds and is_rounded(result, text.starts_with("-"), exact.truth(), precision, rounding)
   } else {
     fails
   }
@@ -68,6 +67,14 @@ pub fn Float.to_decimal(
 // A value prints as the fewest digits that `parse` reads back as that value, at its precision.
 pub Float is Shown {
   fn text(self) -> Text {
+    claim result.starts_with("-") == @is_negative
+    claim if @is_infinite() {
+      numerals.after_sign(result) == "inf"
+    } else {
+      numerals.spelled_by(numerals.after_sign(result)) is some(written)
+        and digits.nearest(written.truth(), @precision) == @unsigned()
+    }
+
     :finite(number) = @magnitude else return @signed("inf")
     @signed(digits.shortest(number, @precision).compact())
   }

@@ -1,6 +1,6 @@
 // Works out the decimal digits of a magnitude, and lays them out.
 
-part proofs/digits
+part proofs/digits, proofs/shortest
 
 import big { Nat, power }
 import ./dyadic { Dyadic, Truncated }
@@ -62,6 +62,11 @@ pub spec fn is_rounded_in_steps(
     and accuracy == round.true_note(is_negative, truth, chosen)
 }
 
+// The nearest number of so many bits, if the exponent has no limits.
+pub spec fn nearest(truth: Truth, bits: Int) -> Int {
+  round.chosen_multiple(false, truth, two_to(grains.top_of(truth.grains) - bits), :nearest_even)
+}
+
 // Rounds to exactly `count` significant digits.
 pub fn rounded(
   is_negative: Bool,
@@ -103,6 +108,9 @@ pub fn rounded(
 // The fewest digits that round back to the number at this precision. If there are several such
 // texts, it's the nearest.
 pub fn shortest(number: Dyadic, precision: Size) -> Digits {
+  proved require number.is_within(1), number.width() <= precision <= 1 << 40
+  claim result.is_valid() and nearest(result.spelled().truth(), precision) == number.value()
+
   if number.is_zero() { return Digits { text: "0", exponent: 0 } }
 
   // Four bits for each digit of the exact decimal already rule out every shorter text, so more
@@ -115,9 +123,21 @@ pub fn shortest(number: Dyadic, precision: Size) -> Digits {
   // Some text of that length is in the interval, so one of the number's two neighbors is.
   measure = grid.measure(number)
   for rounding in [Rounding.nearest_even, :away_from_zero, :toward_zero] {
-    steps = measure.rounded(false, count, rounding).value
-    if steps.compare(too_low) > 0 and steps.compare(highest) <= 0 {
-      return grid.digits(steps, count)
+    Rounded { value: steps, accuracy } = measure.rounded(false, count, rounding)
+    is_inside = steps.compare(too_low) > 0 and steps.compare(highest) <= 0
+
+    // The interval for fewer bits is too wide to vouch for a text.
+    if accuracy == :exact or (is_inside and bits == precision) {
+      written = grid.digits(steps, count)
+      proof {
+        zeros_move(written.spelled().digits, written.spelled().tens - grid.tens, grid.tens)
+        prove written.spelled().truth()
+          == Spelled { digits: steps.value(), tens: grid.tens }.truth()
+        steps_compare(number.value(), steps.value(), grid.tens)
+        inside_is_nearest(number, precision, written.spelled().truth())
+      }
+
+      return written
     }
   }
 
@@ -127,13 +147,24 @@ pub fn shortest(number: Dyadic, precision: Size) -> Digits {
 // The steps that round to the number are above the first of these, and at most the second.
 fn rounding_interval(number: Dyadic, bits: Size, grid: Grid) -> (Nat, Nat) {
   require not number.is_zero()
+  proved require number.is_within(1), number.width() <= bits <= 1 << 40
+  claim every steps: Nat {
+    if result.0.value() < steps.value() <= result.1.value() {
+      nearest(Spelled { digits: steps.value(), tens: grid.tens }.truth(), bits) == number.value()
+    }
+  } by {
+    steps_compare(lower_tie(number, bits), steps.value(), grid.tens)
+    steps_compare(upper_tie(number, bits), steps.value(), grid.tens)
+    inside_is_nearest(number, bits, Spelled { digits: steps.value(), tens: grid.tens }.truth())
+  }
 
   // Below a power of two, floats are twice as dense.
   half_step = Dyadic { mantissa: Nat.from_u64(1), exponent: number.top() - bits - 1 }
-  is_power_of_two = number.mantissa.count_ones() == 1
+  is_power_of_two = number.compare(Dyadic { ..half_step, exponent: number.top() - 1 }) == 0
   proof number.is_below_top(half_step.exponent - Int(is_power_of_two))
   low = number.sub(Dyadic { ..half_step, exponent: half_step.exponent - Int(is_power_of_two) })
   high = number.add(half_step)
+  prove low.value() == lower_tie(number, bits) and high.value() == upper_tie(number, bits)
   (
     grid.measure(low).last_step(is_inclusive: not rounds_to(low, bits, number)),
     grid.measure(high).last_step(is_inclusive: rounds_to(high, bits, number)),
@@ -141,6 +172,10 @@ fn rounding_interval(number: Dyadic, bits: Size, grid: Grid) -> (Nat, Nat) {
 }
 
 fn rounds_to(kept: Dyadic, bits: Size, number: Dyadic) -> Bool {
+  claim result == (nearest(Truth { grains: kept.value() }, bits) == number.value())
+
+  prove Truncated { kept }.leads(Truth { grains: kept.value() })
+  proof if kept.value() > 0 { kept.shares_top(kept.value()) }
   round.to_bits(false, Truncated { kept }, bits, :nearest_even).value.compare(number) == 0
 }
 
@@ -155,6 +190,14 @@ fn shared_digits(lower: Nat, higher: Nat) -> Size {
 
 // As in "1500" or "0.0015", or in scientific form outside 1e-6..1e21, as JavaScript does.
 pub fn Digits.compact(self) -> Text {
+  proved require @is_valid()
+  claim spelled_by(result) is some(written) and written.truth() == @spelled().truth() by {
+    digits_are_single_bytes(@text)
+    plain_form_spells(self, result)
+  }
+
+  claim result.size > 0 and result[0].is_digit()
+
   whole_size = @exponent + 1
   if not -6 <= @exponent < 21 {
     @scientific()

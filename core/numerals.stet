@@ -1,6 +1,7 @@
 // Reads the syntax of a decimal number.
 
 import big { Nat }
+import ./grains { Truth, true_scaling, two_to }
 import ./scaling { Tens, max_tens }
 
 // The number digits * 10^tens.
@@ -8,6 +9,9 @@ pub data Numeral { digits: Nat, tens: Tens }
 
 // The same, with no limit on either number.
 pub spec data Spelled { digits: Int, tens: Int }
+
+// The number, in grains.
+pub spec fn Spelled.truth(self) -> Truth { true_scaling(@digits * two_to(0), 10, @tens) }
 
 // What follows a text's sign, if it has one.
 pub spec fn after_sign(text: [u8]) -> [u8] {

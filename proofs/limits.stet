@@ -101,3 +101,27 @@ proof fn ten_is_over_eight(count: Int) {
     big.exponents_add(2, 3 * (count - 1), 3)
   }
 }
+
+// If a float would be an answer's nearest with no limit on exponents, it still is with them.
+internal proof fn limits_keep_nearest(x: Float, truth: Truth) {
+  spec step = two_to(last_place(truth.grains, x.precision))
+
+  require truth.grains >= 0, digits.nearest(truth, x.precision) == x.unsigned()
+
+  claim round.chosen_multiple(x.is_negative, truth, step, :nearest_even) == x.unsigned()
+  claim x.unsigned() < two_to(exponent_limit)
+
+  is_outside_neighbors(x, truth)
+  top = top_of(truth.grains)
+  if top > -exponent_limit { return }
+
+  // Rounding at the finer place doesn't pass the smallest value, or half of it.
+  fine = max(top - x.precision, grains.grain_place)
+  prove two_to(fine) == two_to(top - x.precision)
+  count = big.power(2, -exponent_limit - 1 - fine)
+  grains.top_decides(truth.grains, -exponent_limit)
+  grains.two_to_doubles(-exponent_limit)
+  grains.two_to_splits(-exponent_limit - 1, fine)
+  round.stops_at_multiple(false, truth, two_to(fine), :nearest_even, count)
+  round.stops_at_multiple(false, truth, two_to(fine), :nearest_even, 2 * count)
+}

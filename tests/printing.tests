@@ -61,6 +61,12 @@ test shown {
 
 expect "{float(3, -1, max_precision)}" == "1.5"
 
+test "a value with bits to spare prints exactly" (seed: u64) {
+  var rng = random.new(seed)
+  x = random_float(edit rng).with_precision(max_precision).value
+  expect value_of("{x}").compare(fraction(x)) == 0
+}
+
 fn reads_back(decimal: Fraction, x: Float) -> Bool {
   model.rounded(:ratio(decimal), 2, x.precision, :nearest_even).value.compare(fraction(x)) == 0
 }
