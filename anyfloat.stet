@@ -207,6 +207,8 @@ fn round_once(
   rounding: Rounding,
 ) -> Rounded<Float> {
   require not answer.has_more or answer.kept.mantissa.bit_length() > precision
+  require -3 * exponent_limit <= answer.kept.exponent <= 3 * exponent_limit
+  claim never panics
   claim cost.memory() <= (old answer).kept.width() + precision + 1000
   claim every truth: Truth {
     if (old answer).leads(truth) { is_rounded(result, is_negative, truth, precision, rounding) }

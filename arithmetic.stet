@@ -240,6 +240,7 @@ pub fn Float.sqrt(
   precision: Precision? = none,
   rounding: Rounding = :nearest_even,
 ) -> Rounded<Float> fails Undefined {
+  claim never panics except [roots.whole_root, "deep recursion"]
   claim if @is_negative and not @is_zero() {
     fails :root_of_negative
   } else if @is_infinite() {

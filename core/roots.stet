@@ -8,6 +8,9 @@ import ./grains { floor_root, true_root, two_to }
 
 // The square root, to more than `bits` bits.
 pub fn square_root(number: Dyadic, bits: Size) -> Truncated {
+  proved require number.is_within(1), bits <= 1 << 40
+  claim never panics except [whole_root, "deep recursion"]
+  claim -(1 << 60) <= result.kept.exponent <= 1 << 60
   claim result.leads(true_root(number.value())) and result.suffices_for(bits)
 
   // A root has half of a number's bits, and half of its exponent, which so has to be even.

@@ -2,7 +2,7 @@ import anyfloat { Accuracy, Float, Rounding, exponent_limit, max_precision }
 import big { Integer }
 import random
 import ./model { Fraction, fraction, power, whole }
-import ./samples { float, random_float, spelled }
+import ./samples { float, random_float, random_precision, spelled }
 
 fn in_digits(text: Str, count: Int, rounding: Rounding) -> (Text, Accuracy) {
   written = Float.parse(text, 100).value.to_decimal(count, rounding)
@@ -107,5 +107,19 @@ test "the smallest and largest values read back" {
   bits = each(1, 2, 62)
   for x in [float(1, -exponent_limit, bits), float((1 << bits) - 1, exponent_limit - bits, bits)] {
     expect spelled(Float.parse("{x}", bits).value) == spelled(x)
+  }
+}
+
+// Nothing proves that these calls end without a panic, and the model can't reach this far.
+test "text works at any exponent" (seed: u64) {
+  var rng = random.new(seed)
+  parts = random_float(edit rng).parts() else panic("samples are finite")
+  (bits, count) = (random_precision(edit rng), rng.between(1, 40))
+  for exponent in [-exponent_limit, rng.between(-exponent_limit, exponent_limit), exponent_limit] {
+    x = Float.from_parts(parts.mantissa, exponent, bits, :toward_zero).value
+    expect spelled(Float.parse("{x}", bits).value) == spelled(x)
+    (below, above) = (x.to_decimal(count, :toward_negative), x.to_decimal(count, :toward_positive))
+    expect Float.parse(below.value, bits, :toward_positive).value.compare(x) <= 0
+    expect Float.parse(above.value, bits, :toward_negative).value.compare(x) >= 0
   }
 }
