@@ -67,8 +67,9 @@ class NewProject(unittest.TestCase):
     def test_readme_example(self):
         readme = (PACKAGE / "README.md").read_text(encoding="utf-8")
         [example] = re.findall(r"```stet\n(.*?)```", readme, re.DOTALL)
-        self.assertEqual(
-            self.output_of(example), ["200 bits: 3.3333e-2", "1.7320509 was rounded_up"])
+        promised = re.findall(r"Console\.print\(.*\)  // (.*)", example)
+        self.assertEqual(promised, ["200 bits: 3.3333e-2", "1.7320509 was rounded_up"])
+        self.assertEqual(self.output_of(example), promised)
 
     def test_demo(self):
         lines = self.output_of_copy("demo/main.stet")
@@ -93,6 +94,13 @@ class NewProject(unittest.TestCase):
             "a NaN has no value",
             "expected a decimal number, such as -1.5e30 or inf",
         ])
+
+    def test_no_call_is_left_out(self):
+        source = "".join(path.read_text() for path in PACKAGE.glob("*.stet"))
+        public = set(re.findall(r"^pub (?:inline )?fn (?:\w+\.)?(\w+)", source, re.MULTILINE))
+        called = set(re.findall(r"\.(\w+)\(", (PACKAGE / "tools/every_call.stet").read_text()))
+        self.assertIn("mul_add", public)
+        self.assertEqual(public - called, set())
 
     def test_every_call(self):
         self.assertEqual(self.output_of_copy("tools/every_call.stet"), [
