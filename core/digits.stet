@@ -160,7 +160,7 @@ fn rounding_interval(number: Dyadic, bits: Size, grid: Grid) -> (Nat, Nat) {
 
   // Below a power of two, floats are twice as dense.
   half_step = Dyadic { mantissa: Nat.from_u64(1), exponent: number.top() - bits - 1 }
-  is_power_of_two = number.compare(Dyadic { ..half_step, exponent: number.top() - 1 }) == 0
+  is_power_of_two = number.is_power_of_two()
   proof number.is_below_top(half_step.exponent - Int(is_power_of_two))
   low = number.sub(Dyadic { ..half_step, exponent: half_step.exponent - Int(is_power_of_two) })
   high = number.add(half_step)

@@ -5,6 +5,7 @@ part proofs/dyadic
 import big { Nat, bit_size, power }
 import cost
 import ./grains { Truth, top_of, two_to }
+import ./mantissas
 
 // This has room for the exponent of a product or a quotient of two floats, and the difference of
 // any two fits in an Int.
@@ -52,6 +53,19 @@ pub spec fn Truncated.suffices_for(self, bits: Int) -> Bool {
 pub fn Dyadic.zero() -> Dyadic { Dyadic { mantissa: Nat.zero(), exponent: 0 } }
 
 pub fn Dyadic.is_zero(self) -> Bool { @mantissa.is_zero() }
+
+pub fn Dyadic.is_power_of_two(self) -> Bool {
+  claim result == (@value() == two_to(@exponent + @width() - 1))
+
+  zeros = mantissas.trailing_zeros(@mantissa) else return false
+  proof {
+    grains.two_to_splits(@exponent + @width() - 1, @exponent)
+    big.exponents_add(2, zeros, @width() - 1 - zeros)
+    prove (zeros == @mantissa.bit_length() - 1) == (@mantissa.value() == power(2, @width() - 1))
+  }
+
+  zeros == @mantissa.bit_length() - 1
+}
 
 // The place just above the highest bit. Unless it's zero, the number is in 2^(top - 1)..2^top.
 pub fn Dyadic.top(self) -> Int { @exponent + @mantissa.bit_length() }
