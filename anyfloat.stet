@@ -261,10 +261,7 @@ fn largest(precision: Precision) -> Dyadic {
 
   proof grains.two_to_splits(exponent_limit, exponent_limit - precision)
   proof grains.size_decides(big.power(2, precision) - 1, precision)
-  too_large = Integer.from_int(1).shl(precision)
-  proof grains.size_decides(too_large.value(), precision + 1)
-  proof grains.limbs_are_few(too_large.magnitude)
-  all_ones = too_large.sub_int(1)
+  all_ones = Integer.from_int(1).shl(precision).sub_int(1)
   Dyadic { mantissa: all_ones.magnitude, exponent: exponent_limit - precision }
 }
 

@@ -66,9 +66,6 @@ pub fn Float.from_f64(
   octave = max(bits / f64_leading_bit, 1) - 1
   mantissa = Nat.from_u64(bits - octave * f64_leading_bit)
   kept = Dyadic { mantissa, exponent: f64_lowest_place + Int(octave) }
-  prove bits == number.bits() % (1 << 63)
-  prove kept.value() == truth.grains
-  prove Truncated { kept }.leads(truth)
   round_once(is_negative, Truncated { kept }, precision, rounding)
 }
 
@@ -142,7 +139,6 @@ pub fn Float.to_int(self, rounding: Rounding = :nearest_even) -> Rounded<Int>? {
     prove Truncated { kept }.leads(truth)
     kept.is_below_top(64)
     grains.two_to_splits(64, 0)
-    big.power_of_two_is_shift(64)
     round.stops_at_multiple(@is_negative, truth, two_to(0), rounding, 1 << 64)
   }
 

@@ -164,7 +164,6 @@ fn rounding_interval(number: Dyadic, bits: Size, grid: Grid) -> (Nat, Nat) {
   proof number.is_below_top(half_step.exponent - Int(is_power_of_two))
   low = number.sub(Dyadic { ..half_step, exponent: half_step.exponent - Int(is_power_of_two) })
   high = number.add(half_step)
-  prove low.value() == lower_tie(number, bits) and high.value() == upper_tie(number, bits)
   (
     grid.measure(low).last_step(is_inclusive: not rounds_to(low, bits, number)),
     grid.measure(high).last_step(is_inclusive: rounds_to(high, bits, number)),
@@ -174,7 +173,6 @@ fn rounding_interval(number: Dyadic, bits: Size, grid: Grid) -> (Nat, Nat) {
 fn rounds_to(kept: Dyadic, bits: Size, number: Dyadic) -> Bool {
   claim result == (nearest(Truth { grains: kept.value() }, bits) == number.value())
 
-  prove Truncated { kept }.leads(Truth { grains: kept.value() })
   proof if kept.value() > 0 { kept.shares_top(kept.value()) }
   round.to_bits(false, Truncated { kept }, bits, :nearest_even).value.compare(number) == 0
 }
@@ -214,9 +212,6 @@ pub fn Digits.compact(self) -> Text {
 pub fn Digits.scientific(self) -> Text {
   claim if @is_valid() {
     spelled_by(result) == some(@spelled()) and result.size > 0 and result[0].is_digit()
-  } by {
-    int_reads_back(@exponent, 0)
-    scientific_spells(result, @text[..1], @text[1..], signed_decimal(@exponent))
   }
 
   point = if @text.size > 1 { "." } else { "" }
@@ -281,7 +276,6 @@ fn Measure.rounded(self, is_negative: Bool, count: Size, rounding: Rounding) -> 
   if dropped_digits < 1 { panic("the grid is too coarse") }
 
   unit = Nat.from_u64(10).pow(dropped_digits)
-  prove unit.value() == 10 * power(10, spare - 1)
   division = @steps.div_rem(unit) else panic("a power of ten isn't zero")
   if division.remainder.is_zero() and not @has_more {
     return Rounded { value: @steps, accuracy: :exact }

@@ -61,7 +61,6 @@ pub fn Dyadic.is_power_of_two(self) -> Bool {
   proof {
     grains.two_to_splits(@exponent + @width() - 1, @exponent)
     big.exponents_add(2, zeros, @width() - 1 - zeros)
-    prove (zeros == @mantissa.bit_length() - 1) == (@mantissa.value() == power(2, @width() - 1))
   }
 
   zeros == @mantissa.bit_length() - 1
@@ -122,7 +121,6 @@ pub fn Dyadic.add(self, other: Dyadic) -> Dyadic {
   claim result.exponent == min(@exponent, other.exponent)
 
   proof grains.limbs_are_few(@mantissa)
-  proof grains.limbs_are_few(other.mantissa)
   mantissa = if @exponent == other.exponent {
     @mantissa.add(other.mantissa)
   } else if @exponent > other.exponent {

@@ -159,6 +159,4 @@ pub proof fn ratios_compare(a: Int, b: Int, c: Int, d: Int) {
 pub proof fn ratio_cancels(a: Int, b: Int, factor: Int) {
   require a >= 0, b > 0, factor > 0
   claim ratio(a * factor, b * factor) == ratio(a, b)
-
-  big.division_is_unique(a * factor, b * factor, a / b, a % b * factor)
 }

@@ -26,7 +26,6 @@ pub fn trailing_zeros(number: Nat) -> Int? {
       and number.value() / power(2, count) % 2 == 1
   }
 
-  proof only_zeros_are_zero(number.limbs)
   at = try number.limbs.find_where(limb => limb != 0)
   count = 64 * at + number.limbs[at].trailing_zeros()
   proof lowest_one(number.limbs, at, number.limbs[at].trailing_zeros())

@@ -137,6 +137,8 @@ pub fn to_bits(
   }
 
   spec example = Truth { grains: number.kept.value(), has_fraction: number.has_more }
+
+  // This makes to_place's claim apply to the example.
   prove number.leads(example)
   proof number.kept.shares_top(example.grains)
 

@@ -24,8 +24,6 @@ pub fn times_power_of_ten(number: Dyadic, tens: Tens, bits: Size) -> Truncated {
 
   var width = bits + 64
   loop {
-    invariant width >= bits
-
     // The lower bound of a quotient comes from the upper bound of its divisor.
     first = power_of_ten(tens.abs(), width, is_upper: tens < 0)
     low = scaled(number, tens, first.value, width)
@@ -55,8 +53,9 @@ fn power_of_ten(count: Int, width: Size, is_upper: Bool) -> Bound {
   rounding: Rounding = if is_upper { :away_from_zero } else { :toward_zero }
   ten = Dyadic { mantissa: Nat.from_u64(5), exponent: 1 }
   var value = Dyadic { mantissa: Nat.from_u64(1), exponent: 0 }, is_exact = true
-  prove ten.value() == ten_to(1) by { grains.two_to_doubles(1) }
+  prove ten.value() == ten_to(1)
   for bit in reverse 0..u64(count).bit_width() {
+    // The value bounds the power that the bits of count so far give.
     invariant is_bound(value.value(), is_exact, ten_to(count >> bit), is_upper)
 
     spec done = count >> (bit + 1)

@@ -24,7 +24,6 @@ pub fn sum(a: Dyadic, b: Dyadic, bits: Size) -> Truncated {
 
   proof grains.limbs_are_few(b.mantissa)
   if a.is_zero() { return Truncated { kept: copy b } }
-  proof grains.limbs_are_few(a.mantissa)
   if b.is_zero() { return Truncated { kept: copy a } }
   if b.top() <= lowest_place(a, bits) { return Truncated { kept: padded(a, bits), has_more: true } }
   if a.top() <= lowest_place(b, bits) { return Truncated { kept: padded(b, bits), has_more: true } }

@@ -85,8 +85,6 @@ proof fn rounds_alike(is_negative: Bool, truth: Truth, precision: Precision, rou
   }
 
   if is_tiny(truth) {
-    grains.two_to_doubles(-exponent_limit)
-    grains.two_to_doubles(exponent_limit)
     grains.two_to_grows(-exponent_limit, exponent_limit - 1)
     grains.top_decides(truth.grains, -exponent_limit)
   }
@@ -96,10 +94,7 @@ proof fn ten_is_over_eight(count: Int) {
   require count >= 0
   claim big.power(10, count) >= big.power(2, 3 * count)
 
-  if count > 0 {
-    ten_is_over_eight(count - 1)
-    big.exponents_add(2, 3 * (count - 1), 3)
-  }
+  if count > 0 { ten_is_over_eight(count - 1) }
 }
 
 // If a float would be an answer's nearest with no limit on exponents, it still is with them.
@@ -117,11 +112,8 @@ internal proof fn limits_keep_nearest(x: Float, truth: Truth) {
 
   // Rounding at the finer place doesn't pass the smallest value, or half of it.
   fine = max(top - x.precision, grains.grain_place)
-  prove two_to(fine) == two_to(top - x.precision)
   count = big.power(2, -exponent_limit - 1 - fine)
   grains.top_decides(truth.grains, -exponent_limit)
-  grains.two_to_doubles(-exponent_limit)
   grains.two_to_splits(-exponent_limit - 1, fine)
-  round.stops_at_multiple(false, truth, two_to(fine), :nearest_even, count)
   round.stops_at_multiple(false, truth, two_to(fine), :nearest_even, 2 * count)
 }

@@ -13,18 +13,11 @@ proof fn f64_neighbors(is_negative: Bool, truth: Truth, rounding: Rounding) {
   claim place <= 971 or chosen >= two_to(1024)
   claim two_to(1024) == (1 << 53) * two_to(971)
 
-  big.power_of_two_is_shift(52)
-  big.power_of_two_is_shift(53)
-  grains.two_to_splits(1024, 971)
-  grains.two_to_splits(place + 53, place)
   grains.two_to_splits(place + 52, place)
   grains.top_decides(truth.grains, place + 53)
   grains.top_decides(truth.grains, place + 52)
-  grains.top_decides(truth.grains, 1024)
   grains.two_to_grows(place, 971)
   grains.two_to_grows(1024, place + 52)
-  round.stops_at_multiple(is_negative, truth, two_to(place), rounding, 1 << 53)
-  round.stops_at_multiple(is_negative, truth, two_to(place), rounding, 1 << 52)
 }
 
 spec fn fits_f64(mantissa: Int, place: Int) -> Bool {
@@ -44,8 +37,4 @@ proof fn f64_fields(mantissa: Int, place: Int) {
 
   big.power_of_two_is_shift(53)
   grains.two_to_splits(1024, 971)
-  grains.two_to_doubles(972)
-  grains.two_to_doubles(place + 1)
-  grains.two_to_grows(972, place)
-  prove place <= 971
 }

@@ -111,9 +111,7 @@ internal proof fn even_count_is_even(truth: Truth, precision: Precision, neighbo
   grains.top_decides(neighbor, top - 1)
   grains.top_decides(neighbor, top)
   grains.top_decides(neighbor, top + 1)
-  if neighbor < two_to(top) {
-    prove top_of(neighbor) == top
-  } else {
+  if neighbor >= two_to(top) {
     prove neighbor == two_to(top)
     prove top_of(neighbor) == top + 1
     grains.two_to_splits(top, top + 1 - precision)
@@ -132,7 +130,6 @@ proof fn fills_precision(n: Int, precision: Precision) {
   claim least <= n / step < 2 * least
 
   grains.two_to_splits(top - 1, top - precision)
-  grains.two_to_doubles(top)
   grains.top_decides(n, top)
   grains.top_decides(n, top - 1)
 }
@@ -156,16 +153,7 @@ internal proof fn last_tie_overflows(
   grains.top_decides(truth.grains, exponent_limit)
   grains.top_decides(truth.grains, exponent_limit - 1)
   if top < exponent_limit {
-    grains.two_to_doubles(exponent_limit)
     grains.two_to_grows(exponent_limit - precision - 1, exponent_limit - 1)
-    grains.two_to_splits(exponent_limit - 1, place)
-    round.stops_at_multiple(
-      is_negative,
-      truth,
-      two_to(place),
-      rounding,
-      big.power(2, exponent_limit - 1 - place),
-    )
   } else {
     fills_precision(truth.grains, precision)
     grains.two_to_grows(exponent_limit, top - 1)

@@ -15,14 +15,6 @@ proof fn steps_of_scaling(magnitude: Int, tens: Int) {
 
   claim in_steps(magnitude, tens)
     == Truth { grains: steps, has_fraction: scaled.versus(steps * two_to(0)) != 0 }
-
-  (n, divisor) = (magnitude * power(10, -tens), power(10, tens))
-  big.division_is_unique(
-    n,
-    divisor * two_to(0),
-    steps,
-    scaled.grains % two_to(0) * divisor + n % divisor,
-  )
 }
 
 proof fn zeros_are_zero(text: [u8]) {
@@ -49,11 +41,7 @@ proof fn leading_digits(n: Int, dropped: Int) {
   claim decimal(n)[..decimal(n).size - dropped] == decimal(kept)
   claim value_of_digits(decimal(kept), 10) == kept and are_digits(decimal(kept))
 
-  decimal_back(kept)
-  if dropped > 0 {
-    leading_digits(n / 10, dropped - 1)
-    big.division_by_product(n, 10, power(10, dropped - 1))
-  }
+  if dropped > 0 { leading_digits(n / 10, dropped - 1) }
 }
 
 // Rounding leaves only zeros after the digits that it keeps, even if it carries into a new one.
@@ -77,37 +65,8 @@ proof fn rounding_cuts(is_negative: Bool, truth: Truth, count: Int, rounding: Ro
   length_decides(truth.grains, size - 1)
   big.exponents_add(10, count, size - count)
   big.exponents_add(10, count - 1, size - count)
-  round.stops_at_multiple(is_negative, truth, unit, rounding, power(10, count))
   round.stops_at_multiple(is_negative, truth, unit, rounding, power(10, count - 1))
-  prove power(10, size - 1) <= chosen <= power(10, size)
   length_decides(chosen, size - 1)
   length_decides(chosen, size)
   length_decides(chosen, size + 1)
-  if chosen == power(10, size) {
-    prove decimal(chosen).size == size + 1
-    big.exponents_add(10, count - 1, size + 1 - count)
-  } else {
-    prove decimal(chosen).size == size
-    prove chosen % unit == 0
-  }
-}
-
-proof fn scientific_spells(text: [u8], whole: [u8], fraction: [u8], exponent: [u8]) {
-  spec significand = if fraction.size > 0 { whole + ['.'] + fraction } else { whole }
-
-  require whole.size > 0,
-    are_digits(whole),
-    are_digits(fraction),
-    text == significand + ['e'] + exponent
-
-  claim if parsed_int(exponent) is some(tens) {
-    spelled_by(text)
-      == some(Spelled { digits: value_of_digits(whole + fraction, 10), tens: tens - fraction.size })
-  }
-
-  if parsed_int(exponent) is none { return }
-  prove not exponent.has('E')
-  prove not text.has('E')
-  prove text.find('e') == significand.size
-  prove significand.cut('.').0 == whole and (significand.cut('.').1 else []) == fraction
 }

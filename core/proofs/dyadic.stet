@@ -9,7 +9,6 @@ pub proof fn Dyadic.shares_top(self, n: Int) {
   big.bit_size_lower_bound(@mantissa.value())
   big.bit_size_upper_bound(@mantissa.value())
   grains.two_to_splits(top, @exponent)
-  grains.two_to_splits(top - 1, @exponent)
   grains.top_decides(n, top)
   grains.top_decides(n, top - 1)
 }
@@ -39,5 +38,4 @@ proof fn Dyadic.sum_is_short(self, other: Dyadic, total: Dyadic) {
   @is_below_top(top)
   other.is_below_top(top)
   total.is_below_top(top + 1)
-  grains.two_to_doubles(top + 1)
 }

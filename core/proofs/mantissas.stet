@@ -87,9 +87,7 @@ proof fn lowest_one(limbs: [u64], at: Int, bits: Int) {
   prove bits < 64
   prove limbs[at] % (1 << bits) == 0 and limbs[at] / (1 << bits) % 2 == 1 by { cases bits }
   cut_at_bit(limbs, count)
-  prove (limbs[at] + (1 << 64) * limbs_value(limbs[at + 1..])) / (1 << bits) % 2 == 1 by {
-    cases bits
-  }
+  prove (limbs[at] + (1 << 64) * limbs_value(limbs[at + 1..])) / (1 << bits) % 2 == 1
 
   big.bit_size_upper_bound(value)
   if big.bit_size(value) <= count { big.power_of_two_is_monotonic(big.bit_size(value), count) }

@@ -111,6 +111,5 @@ proof fn stays_in_octave(
   grains.two_to_splits(top, top - bits)
   stops_at_multiple(is_negative, truth, step, rounding, power(2, bits))
   stops_at_multiple(is_negative, truth, step, rounding, power(2, bits - 1))
-  grains.two_to_doubles(top + 1)
   number.is_below_top(top + 1)
 }

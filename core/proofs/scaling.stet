@@ -38,12 +38,6 @@ proof fn bounds_multiply(
   big.exponents_add(10, a_tens, b_tens)
   prove total.value() * two_to(0) == a.value() * b.value()
   prove ten_to(a_tens + b_tens) * two_to(0) == ten_to(a_tens) * ten_to(b_tens)
-  prove is_bound(
-    a.value() * b.value(),
-    is_a_exact and is_b_exact,
-    ten_to(a_tens) * ten_to(b_tens),
-    is_upper,
-  )
 }
 
 // Whether the first of two answers is less, as far as their whole grains can show.

@@ -2,6 +2,7 @@
 
 part of digits
 
+// The points halfway to the next numbers of so many bits, above and below.
 spec fn upper_tie(number: Dyadic, bits: Int) -> Int {
   number.value() + two_to(number.exponent + number.width() - bits - 1)
 }
@@ -31,13 +32,11 @@ proof fn inside_is_nearest(number: Dyadic, bits: Int, truth: Truth) {
     number.is_multiple_of(top - bits)
     grains.two_to_splits(top, top - bits)
     grains.two_to_splits(top - 1, top - bits)
-    grains.two_to_doubles(top - 1)
     grains.two_to_grows(top - bits - 2, top - 2)
   }
 
   grains.top_decides(truth.grains, own_top)
   grains.top_decides(truth.grains, own_top - 1)
-  number.is_multiple_of(own_top - bits)
   near_multiple_is_chosen(truth, number.value(), two_to(own_top - bits))
 }
 
@@ -45,9 +44,6 @@ proof fn near_multiple_is_chosen(truth: Truth, multiple: Int, step: Int) {
   require truth.grains >= 0, multiple >= 0, step > 0, step % 2 == 0, multiple % step == 0
   require truth.versus(multiple - step / 2) > 0, truth.versus(multiple + step / 2) < 0
   claim round.chosen_multiple(false, truth, step, :nearest_even) == multiple
-
-  count = multiple / step - Int(truth.grains < multiple)
-  big.division_is_unique(truth.grains, step, count, truth.grains - count * step)
 }
 
 // A magnitude and a decimal compare alike in steps and in grains.
@@ -93,17 +89,13 @@ proof fn plain_form_spells(number: Digits, text: [u8]) {
   if whole_size <= 0 {
     zeros = "0".repeat(-whole_size).bytes
     plain_spells(text, ['0'], zeros + all)
-    prove ['0'] + (zeros + all) == ['0'] + zeros + all
     digits_join(['0'] + zeros, all)
     zeros_are_zero(['0'] + zeros)
-  } else if whole_size < all.size {
-    plain_spells(text, all[..whole_size], all[whole_size..])
-  } else {
+  } else if whole_size >= all.size {
     zeros = repeated_byte('0', whole_size - all.size)
     plain_spells(text, text, [])
     digits_join(all, zeros)
     zeros_are_zero(zeros)
-    zeros_move(number.spelled().digits, zeros.size, 0)
   }
 }
 
@@ -112,9 +104,6 @@ proof fn plain_spells(text: [u8], whole: [u8], fraction: [u8]) {
   require text == if fraction.size > 0 { whole + ['.'] + fraction } else { whole }
   claim spelled_by(text)
     == some(Spelled { digits: value_of_digits(whole + fraction, 10), tens: -fraction.size })
-
-  prove not text.has('E') and not text.has('e')
-  prove text.cut('.').0 == whole and (text.cut('.').1 else []) == fraction
 }
 
 proof fn digits_join(front: [u8], back: [u8]) {
