@@ -41,15 +41,28 @@ A call that may round returns a `Rounded { value, accuracy }`. The accuracy is `
 - At 200 bits, a sum or a product takes under 0.1 µs, a quotient about 0.15 µs and a root about 0.6 µs. At a million bits, a product takes about 3 ms and a root 35 ms. tools/bench.stet measures these.
 
 ## What's proved
-The proofs rely on the claims of Stet's `big` package. meaning.stet defines "rounded once".
+The proofs rely on the claims of Stet's `big` package. "Rounded once" is defined in meaning.stet for a Float, in machine.stet for an F64 or an Int, and in core/digits.stet for decimal digits.
 
-- For finite operands of any precisions, `add`, `sub`, `mul`, `div`, `mul_add`, `rem`, `rem_nearest` and `with_precision` give the true answer rounded once, with the right precision and note, whenever there is a finite answer. That covers ties, overflow and underflow. So do `from_int`, and `from_parts` for exponents within ±2^61.
-- Such a result is on the side that you chose, and no float of its precision lies between it and the true answer. In rounding to nearest, none is nearer than a finite result (proved.stet).
-- Raising a value's precision never changes it.
-- `compare` orders finite values by their true values.
-- `add`, `sub` and `mul_add` never shift an operand up by more than all of the call's precisions added together, plus 2 bits, whatever the gap in exponents. The memory that they really use is only tested.
-- The calls above never panic, given enough memory and stack.
+- **Arithmetic.** For finite operands of any precisions, `add`, `sub`, `mul`, `div`, `mul_add`, `rem`, `rem_nearest`, `sqrt` and `with_precision` give the true answer rounded once, with the right precision and note, whenever there is a finite answer. That covers ties, overflow and underflow.
+- **Infinities and zeros.** For every other operand, those calls give IEEE 754's answer, and every zero has IEEE 754's sign. They fail just where it gives a NaN, with the failure that names the cause.
+- **Making a value.** `from_int`, `from_parts`, `from_f64` and `parse` round the exact value of their input once, whatever its exponent. `from_f64` fails just for a NaN, and `parse` just for a text that's neither an infinity nor a number as core/numerals.stet defines one.
+- **Reading a value.** `to_f64`, `to_int` and the text of `to_decimal` are the value rounded once, with a true note. `to_int` gives none just for an infinity or a result that doesn't fit. `parts` is the exact value, and its mantissa is odd unless it's zero.
+- **The definition for a Float is the right one** (proved.stet). A result is on the side that you chose, and no float of its precision lies between it and the true answer. In rounding to nearest, none is nearer than a finite result, a tie goes to even or away from zero as you chose, and overflow begins half a step past the largest value.
+- Raising a value's precision never changes it, and `neg` and `abs` change only its sign.
+- `compare` orders all values as on the number line.
+- **Memory.** Whatever the gap in exponents, `add` and `sub` take at most 3 bytes for each bit of the call's three precisions, plus 2,000 bytes, by Stet's model of memory. They and `mul_add` never shift an operand up by more than all of the call's precisions added together, plus 2 bits.
+- **No crashes.** Given enough memory and stack, nothing panics in the arithmetic, `compare`, `parts` or the conversions other than text, except for the check in `sqrt` below.
 
-**Checked on every call:** `sqrt` checks the integer root that it gets from `big`, and would panic if that were wrong. From there on, it's proved as the others are.
+**Checked on every call.** Three of those proofs rest on a check, which would panic rather than give a wrong answer:
+- `sqrt` checks the integer root that it gets from `big`.
+- `to_decimal` and `"{x}"` check that an estimated logarithm left them a spare digit.
+- `"{x}"` checks that its digits are exact, or inside the interval that rounds to x. Given that, `parse` is proved to read the text back as x.
 
-**Only tested:** arithmetic on infinities, division by zero, which failure an undefined call gives, the sign of a sum or a nearest remainder that's exactly zero, `neg`, `abs`, `parts`, text in both directions, `from_f64`, `to_f64` and `to_int`. The tests compare the package with a slow model on exact fractions (tests/model.tests), with the processor at 53 bits, and with MPFR where that's installed (test/mpfr.py). test/new_project.py adds the package to a new project, untrusted and granted nothing, and there runs the example above, the demo and every public call.
+**Only tested:**
+- That `parse`, `to_decimal` and `"{x}"` always finish, and don't panic.
+- That `"{x}"` is the shortest such text, and the nearest of those, and which layout a text has.
+- The memory that `mul_add` takes for its product, and the heap that sums really use (test/memory.py).
+- That the claims quote IEEE 754 and the syntax of a number rightly. tests/specials.tests asks the processor about zeros and infinities in everything but remainders, which have examples of their own.
+- That the package needs no trust. test/new_project.py adds it to a new project that grants it nothing, and there runs the example above, the demo and every public call.
+
+The tests also compare the package with a slow model on exact fractions (tests/model.tests), with the processor at 53 bits, and with MPFR where that's installed (test/mpfr.py).
