@@ -50,7 +50,7 @@ The proofs rely on the claims of Stet's `big` package. "Rounded once" is defined
 - **The definition for a Float is the right one** (proved.stet). A result is on the side that you chose, and no float of its precision lies between it and the true answer. In rounding to nearest, none is nearer than a finite result, a tie goes to even or away from zero as you chose, and overflow begins half a step past the largest value.
 - Raising a value's precision never changes it, and `neg` and `abs` change only its sign.
 - `compare` orders all values as on the number line.
-- **Memory.** Whatever the gap in exponents, `add` and `sub` take at most 3 bytes for each bit of the call's three precisions, plus 2,000 bytes, by Stet's model of memory. They and `mul_add` never shift an operand up by more than all of the call's precisions added together, plus 2 bits.
+- **Memory.** Whatever the gap in exponents, `add`, `sub` and `mul_add` never shift a number up by more than all of the call's precisions added together, plus 2 bits. No big number that the sum adds, subtracts or rounds is longer than its two terms and the result's precision together, plus 3 bits, however it was built. The sum itself multiplies nothing, and takes no power.
 - **No crashes.** Given enough memory and stack, nothing panics in the arithmetic, `compare`, `parts` or the conversions other than text, except for the check in `sqrt` below.
 
 **Checked on every call.** Three of those proofs rest on a check, which would panic rather than give a wrong answer:
@@ -61,7 +61,7 @@ The proofs rely on the claims of Stet's `big` package. "Rounded once" is defined
 **Only tested:**
 - That `parse`, `to_decimal` and `"{x}"` always finish, and don't panic.
 - That `"{x}"` is the shortest such text, and the nearest of those, and which layout a text has.
-- The memory that `mul_add` takes for its product, and the heap that sums really use (test/memory.py).
+- The bytes that a sum or a multiply-add really takes, which would also show a list that's built and never used. test/memory.py measures them at gaps from 0 to 2^59.
 - That the claims quote IEEE 754 and the syntax of a number rightly. tests/specials.tests asks the processor about zeros and infinities in everything but remainders, which have examples of their own.
 - That the package needs no trust. test/new_project.py adds it to a new project that grants it nothing, and there runs the example above, the demo and every public call.
 

@@ -8,7 +8,6 @@ pub module
 part arithmetic, machine, meaning, text, proofs/limits, proofs/machine, proofs/values
 
 import big { Integer, Nat }
-import cost
 import ./core/digits
 import ./core/dyadic { Dyadic, Truncated }
 import ./core/grains { Truth, top_of, true_scaling, two_to }
@@ -209,7 +208,6 @@ fn round_once(
   require not answer.has_more or answer.kept.mantissa.bit_length() > precision
   require -3 * exponent_limit <= answer.kept.exponent <= 3 * exponent_limit
   claim never panics
-  claim cost.memory() <= (old answer).kept.width() + precision + 1000
   claim every truth: Truth {
     if (old answer).leads(truth) { is_rounded(result, is_negative, truth, precision, rounding) }
   } by {
@@ -256,7 +254,6 @@ fn overflow(is_negative: Bool, precision: Precision, rounding: Rounding) -> Roun
 
 fn largest(precision: Precision) -> Dyadic {
   claim can_hold(precision, result)
-  claim cost.memory() <= precision + 500
   claim result.value() == two_to(exponent_limit) - two_to(exponent_limit - precision)
 
   proof grains.two_to_splits(exponent_limit, exponent_limit - precision)

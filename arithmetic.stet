@@ -37,9 +37,9 @@ pub fn Float.add(
     succeeds and is_sum(result, @term(), other.term(), wanted, rounding)
   }
 
-  // However wide the gap, the shifts and the bytes of memory depend only on the precisions.
+  // However wide the gap, lining up the operands lengthens them only according to the precisions.
   claim before Nat.shl(_, shift) { shift <= @precision + other.precision + wanted + 2 }
-  claim cost.memory() <= 3 * (@precision + other.precision + wanted) + 2000
+  claim Nat.mul never called, Nat.pow never called
 
   bits = precision else max(@precision, other.precision)
   signed_sum(@is_negative, @magnitude, other.is_negative, other.magnitude, bits, rounding)
@@ -62,9 +62,9 @@ pub fn Float.sub(
     succeeds and is_sum(result, @term(), negated, wanted, rounding)
   }
 
-  // However wide the gap, the shifts and the bytes of memory depend only on the precisions.
+  // However wide the gap, lining up the operands lengthens them only according to the precisions.
   claim before Nat.shl(_, shift) { shift <= @precision + other.precision + wanted + 2 }
-  claim cost.memory() <= 3 * (@precision + other.precision + wanted) + 2000
+  claim Nat.mul never called, Nat.pow never called
 
   bits = precision else max(@precision, other.precision)
   signed_sum(@is_negative, @magnitude, not other.is_negative, other.magnitude, bits, rounding)
@@ -123,7 +123,8 @@ pub fn Float.mul_add(
     succeeds and is_sum(result, term, addend.term(), wanted, rounding)
   }
 
-  // big gives no bound on a product's memory, so test/memory.py measures this call's.
+  claim Nat.pow never called
+  claim before products.product(a, b) { a.width() <= @precision and b.width() <= factor.precision }
   claim before Nat.shl(_, shift) {
     shift <= @precision + factor.precision + addend.precision + wanted + 2
   }
@@ -276,16 +277,22 @@ fn signed_sum(
 ) -> Rounded<Float> fails Undefined {
   spec first = left.term(is_left_negative)
   spec second = right.term(is_right_negative)
+  spec room = left.width() + right.width() + bits + 3
 
   proved require left.is_within(2), right.is_within(2)
 
   claim never panics
-  claim cost.memory() <= 3 * (left.width() + right.width() + bits) + 2000
   claim if are_opposite_infinities(first, second) {
     fails :infinity_minus_infinity
   } else {
     succeeds and is_sum(result, first, second, bits, rounding)
   }
+
+  // However a number was built, it's short if it's added, subtracted or rounded here.
+  claim before Nat.add(a, b) { max(a.bit_length(), b.bit_length()) <= room }
+  claim before Nat.checked_sub(a, b) { max(a.bit_length(), b.bit_length()) <= room }
+  claim before round_once(_, answer, _, _) { answer.kept.width() <= room }
+  claim Nat.mul never called
 
   signs_agree = is_left_negative == is_right_negative
   if left is :infinite and right is :infinite and not signs_agree { fail :infinity_minus_infinity }

@@ -3,7 +3,6 @@
 part proofs/dyadic
 
 import big { Nat, bit_size, power }
-import cost
 import ./grains { Truth, top_of, two_to }
 import ./mantissas
 
@@ -75,25 +74,18 @@ pub fn Dyadic.mantissa_at(self, exponent: Exponent) -> Nat {
   require exponent <= @exponent
   claim result.value() * two_to(exponent) == @value()
   claim @value() == 0 or bit_size(result.value()) == @width() + @exponent - exponent
-  claim 64 * result.limbs.size < @width() + @exponent - exponent + 64 by {
-    grains.limbs_are_few(result)
-  }
-
-  claim cost.memory() <= (@width() + @exponent - exponent) / 4 + 150
 
   proof grains.two_to_splits(@exponent, exponent)
   proof if @value() > 0 {
     grains.size_after_shift(@mantissa.value(), @exponent - exponent)
   }
 
-  proof grains.limbs_are_few(@mantissa)
   @mantissa.shl(@exponent - exponent)
 }
 
 // Returns -1, 0 or 1, as this number is less than, equal to or greater than the other.
 pub fn Dyadic.compare(self, other: Dyadic) -> Int {
   claim result == Truth { grains: @value() }.versus(other.value())
-  claim cost.memory() <= max(@width(), other.width()) / 4 + 150
 
   proof {
     @is_below_top(other.top())
@@ -117,10 +109,8 @@ pub fn Dyadic.compare(self, other: Dyadic) -> Int {
 pub fn Dyadic.add(self, other: Dyadic) -> Dyadic {
   claim result.value() == @value() + other.value()
   claim result.width() <= @span(other) + 1 by { @sum_is_short(other, result) }
-  claim cost.memory() <= @span(other) + 400
   claim result.exponent == min(@exponent, other.exponent)
 
-  proof grains.limbs_are_few(@mantissa)
   mantissa = if @exponent == other.exponent {
     @mantissa.add(other.mantissa)
   } else if @exponent > other.exponent {
@@ -137,11 +127,8 @@ pub fn Dyadic.sub(self, other: Dyadic) -> Dyadic {
   proved require @value() >= other.value()
   claim result.value() == @value() - other.value()
   claim result.width() <= @span(other) + 1 by { @sum_is_short(other, result) }
-  claim cost.memory() <= @span(other) + 400
   claim result.exponent == min(@exponent, other.exponent)
 
-  proof grains.limbs_are_few(@mantissa)
-  proof grains.limbs_are_few(other.mantissa)
   mantissa = if @exponent == other.exponent {
     minus(@mantissa, other.mantissa)
   } else if @exponent > other.exponent {

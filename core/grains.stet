@@ -3,7 +3,7 @@
 // A claim has whole numbers of any size, but no fractions. So it counts *grains* of 2^-(2^62).
 // Every float is a whole number of grains, and so is the product of two, or the point between them.
 
-import big { Nat, bit_size, power }
+import big { bit_size, power }
 
 pub const grain_place = -(1 << 62)
 
@@ -122,12 +122,6 @@ pub proof fn split_at_half(n: Int, half: Int) {
   require n >= 0, half > 0
   claim n % (2 * half) == n % half + if n / half % 2 == 1 { half } else { 0 }
   claim if n < half { n / (2 * half) == 0 and n % (2 * half) == n }
-}
-
-pub proof fn limbs_are_few(n: Nat) {
-  claim 64 * n.limbs.size < bit_size(n.value()) + 64
-
-  prove n.bit_length() == bit_size(n.value())
 }
 
 pub proof fn power_grows(base: Int, low: Int, high: Int) {

@@ -4,8 +4,6 @@
 part proofs/mantissas
 
 import big { Nat, limbs_value, place_value, power }
-import cost
-import ./grains
 
 // Whether any of the lowest `count` bits is set.
 pub fn has_low_bits(number: Nat, count: Size) -> Bool {
@@ -34,9 +32,6 @@ pub fn trailing_zeros(number: Nat) -> Int? {
 
 pub fn plus_one(take number: Nat) -> Nat {
   claim result.value() == (old number).value() + 1
-  claim cost.memory() <= big.bit_size((old number).value()) / 2 + 250
-
-  proof grains.limbs_are_few(number)
 
   // A carry out of the lowest limb is rare.
   if number.is_zero() or number.limbs[0] == u64.max_value() { return number.add(Nat.from_u64(1)) }

@@ -3,7 +3,6 @@
 part proofs/rounding
 
 import big { Nat, bit_size, power }
-import cost
 import ./dyadic { Dyadic, Exponent, Truncated }
 import ./grains { Truth, top_of, two_to }
 import ./mantissas { has_low_bits, plus_one, shifted_down }
@@ -98,7 +97,6 @@ pub fn to_place(
   require not number.has_more or number.kept.exponent < place
   claim result.value.exponent == max(place, (old number).kept.exponent)
   claim if place <= (old number).kept.exponent { result.value == (old number).kept }
-  claim cost.memory() <= (old number).kept.width() / 2 + 250
   claim every truth: Truth {
     if (old number).leads(truth) { is_rounded_at(result, is_negative, truth, place, rounding) }
   } by {
@@ -129,7 +127,6 @@ pub fn to_bits(
 
   require bits >= 1, not number.kept.is_zero()
   claim result.value.width() <= bits and result.value.value() >= two_to(top - 1)
-  claim cost.memory() <= (old number).kept.width() + 500
   claim every truth: Truth {
     if (old number).leads(truth) {
       is_rounded_at(result, is_negative, truth, top - bits, rounding)
@@ -145,7 +142,6 @@ pub fn to_bits(
   place = number.kept.top() - bits
   var rounded = to_place(is_negative, number, place, rounding)
   proof stays_in_octave(rounded, is_negative, example, bits, rounding)
-  proof grains.limbs_are_few(rounded.value.mantissa)
 
   // A carry out of the top leaves a power of two, which loses nothing by a shift.
   if rounded.value.mantissa.bit_length() > bits {

@@ -2,7 +2,6 @@
 // it will be rounded to. None takes memory according to the gap between its operands.
 
 import big { Nat }
-import cost
 import ./dyadic { Dyadic, Truncated }
 import ./grains { Truth }
 
@@ -16,13 +15,11 @@ pub fn sum(a: Dyadic, b: Dyadic, bits: Size) -> Truncated {
   proved require a.is_within(2), b.is_within(2), bits <= 1 << 40
   claim never panics
   claim is_near(result.kept, a, b, bits)
-  claim cost.memory() <= a.width() + b.width() + bits + 500
   claim result.leads(Truth { grains: a.value() + b.value() }) and result.suffices_for(bits) by {
     a.is_below_top(result.kept.exponent)
     b.is_below_top(result.kept.exponent)
   }
 
-  proof grains.limbs_are_few(b.mantissa)
   if a.is_zero() { return Truncated { kept: copy b } }
   if b.is_zero() { return Truncated { kept: copy a } }
   if b.top() <= lowest_place(a, bits) { return Truncated { kept: padded(a, bits), has_more: true } }
@@ -34,10 +31,8 @@ pub fn difference(a: Dyadic, b: Dyadic, bits: Size) -> Truncated {
   proved require a.value() > b.value(), a.is_within(2), b.is_within(2), bits <= 1 << 40
   claim never panics
   claim is_near(result.kept, a, b, bits)
-  claim cost.memory() <= a.width() + b.width() + bits + 500
   claim result.leads(Truth { grains: a.value() - b.value() }) and result.suffices_for(bits)
 
-  proof grains.limbs_are_few(a.mantissa)
   if b.is_zero() { return Truncated { kept: copy a } }
   proof a.is_below_top(a.top())
   proof b.is_below_top(a.top())

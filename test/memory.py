@@ -1,8 +1,8 @@
 #!/usr/bin/env python3
 """Measures the heap that sums take, across gaps from narrow to nearly the widest.
 
-The claims bound a model of memory, and leave out mul_add's product. A sum that filled one of the
-middle gaps would still give the right answer, so no test of answers would notice.
+The claims bound the numbers that a sum works on, but not each allocation. A sum that filled one of
+the middle gaps would still give the right answer, so no test of answers would notice.
 """
 import re
 import subprocess

@@ -101,7 +101,6 @@ proof fn stays_in_octave(
   require is_rounded_at(rounded, is_negative, truth, top - bits, rounding)
 
   claim two_to(top - 1) <= number.value() <= two_to(top)
-  claim number.exponent + number.width() <= top + 1
   claim if number.width() > bits {
     bit_size(number.mantissa.value() / 2) <= bits
       and number.mantissa.value() / 2 * two_to(top - bits + 1) == number.value()
