@@ -35,6 +35,8 @@ proof fn clamping_is_harmless(
   )
 
   if exponent == clamped or number.value() == 0 { return }
+
+  // The true exponent is further out than the bound, so both leave the range on the same side.
   grains.power_grows(base, bound, max(exponent, -exponent))
   leaves_range(number, base, exponent)
   leaves_range(number, base, clamped)

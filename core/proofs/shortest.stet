@@ -89,6 +89,8 @@ proof fn plain_form_spells(number: Digits, text: [u8]) {
   if whole_size <= 0 {
     zeros = "0".repeat(-whole_size).bytes
     plain_spells(text, ['0'], zeros + all)
+
+    // Zeros in front add nothing to the value.
     digits_join(['0'] + zeros, all)
     zeros_are_zero(['0'] + zeros)
   } else if whole_size >= all.size {
