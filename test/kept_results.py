@@ -14,10 +14,33 @@ COPIES = 8
 # What a result may hold beyond its own bits, including its place in the list that keeps it.
 SPARE_BYTES = 100
 
+# `near` cancels all but the last few bits of `long`.
 OPERANDS = """\
 long = Float.from_int(2, 50_000).value.sqrt().value
+near = long.with_precision(49_990).value
 three = Float.from_int(3, 2).value
+whole = Integer.from_int(3).pow(30_000)
+zeros = "0".repeat(15_000)
 """
+
+# Each way for a long number to become a short one: by rounding, cancellation or underflow.
+CALLS = [
+    "long.with_precision({bits})",
+    "long.add(three, {bits})", "long.add(near.neg(), {bits})",
+    "long.sub(three, {bits})", "long.sub(near, {bits})",
+    "long.mul(three, {bits})",
+    "long.mul_add(three, long, {bits})", "long.mul_add(near, near.mul(near).value.neg(), {bits})",
+    "long.div(three, {bits})", "three.div(long, {bits})",
+    "long.rem(three, {bits})", "long.rem(near, {bits})",
+    "long.rem_nearest(three, {bits})", "long.rem_nearest(near, {bits})",
+    "long.sqrt({bits})",
+    "Float.from_parts(whole, 0, {bits})",
+    "Float.from_parts(whole.add_int(1).sub(whole), 0, {bits})",
+    "Float.from_parts(whole, -exponent_limit - whole.magnitude.bit_length(), {bits}, :toward_zero)",
+    'Float.parse("1." + zeros + "1", {bits})', 'Float.parse("1" + zeros, {bits})',
+    'Float.parse(zeros + "1", {bits})',
+    "Float.from_int(7, {bits})", "Float.from_f64(0.1, {bits})",
+]
 
 # Without the ballast, the peak might come while the operands are made, and hide the results.
 KEEP = ("ballast = List.filled(1 << 20, u8(1)); "
@@ -46,6 +69,17 @@ class KeptResults(unittest.TestCase):
 
     def test_a_short_product_of_a_long_value(self):
         self.expect_small(["long.mul(three, 53)"], 53)
+
+    def test_a_result_holds_only_what_its_own_precision_needs(self):
+        for bits in [1, 53, 1000, 20_000]:
+            with self.subTest(bits=bits):
+                self.expect_small([call.format(bits=bits) for call in CALLS], bits)
+
+    def test_no_call_is_left_out(self):
+        source = "".join(path.read_text() for path in PACKAGE.glob("*.stet"))
+        public = set(re.findall(r"(?m)^pub fn Float\.(\w+)[^{]*-> Rounded<Float>", source))
+        self.assertIn("mul_add", public)
+        self.assertEqual(public - set(re.findall(r"\.(\w+)\(", " ".join(CALLS))), set())
 
 
 unittest.main()
