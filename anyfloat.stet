@@ -239,7 +239,12 @@ fn round_once(
   }
 
   if value.top() > exponent_limit { return overflow(is_negative, precision, rounding) }
-  Rounded { value: Float { precision, is_negative, magnitude: :finite(value) }, accuracy }
+
+  // Rounding and cancellation shorten a mantissa but not its allocation, and a caller may keep the
+  // result for a long time.
+  var number = take value
+  number.mantissa.limbs.shrink_to_fit()
+  Rounded { value: Float { precision, is_negative, magnitude: :finite(number) }, accuracy }
 }
 
 // An infinity, or the largest finite value if the direction is toward zero.
