@@ -14,6 +14,7 @@
 - There is no NaN. A call with no answer, such as 0 / 0, fails.
 - A failure's message prints as plain words, without quotation marks, even in a log.
 - SPEC.md's "roots" means square roots.
+- A result that I keep holds only the memory that its own precision needs, however long its operands or its text were.
 - There are two remainders: C's `fmod` and IEEE 754's.
 - "Rounded up" means above the true answer on the number line, and not further from zero.
 - Below the smallest positive value there is only zero, and no subnormals. Exactly half of that value is a tie, and zero counts as the even side.
