@@ -63,6 +63,7 @@ The proofs rely on the claims of Stet's `big` package. "Rounded once" is defined
 - That `"{x}"` is the shortest such text, and the nearest of those, and which layout a text has.
 - The bytes that a sum or a multiply-add really takes, which would also show a list that's built and never used. test/memory.py measures them at gaps from 0 to 2^59.
 - That a result holds only the memory that its own precision needs. test/kept_results.py measures that for every call that rounds to a Float.
+- That a call rounds to nearest, with ties going to even, if you leave out the direction. The claims are about the direction that it's given.
 - That the claims quote IEEE 754 and the syntax of a number rightly. tests/specials.tests asks the processor about zeros and infinities in everything but remainders, which have examples of their own.
 - That the package needs no trust. test/new_project.py adds it to a new project that grants it nothing, and there runs the example above, the demo and every public call.
 
