@@ -1,5 +1,9 @@
 # Notes
 
+## Open questions
+- Should the smallest value print as the shortest text that reads back, as all others do? At 53 bits it prints as 1.7079629738952055e-347063955532709821. The shortest is 1e-347063955532709821, which underflows to it but is 41% too low, so the longer one is kept.
+- Should a short or out-of-range answer be cheap at a huge precision? Today the work follows the precision that was asked for. At a billion bits, 6 / 2 and `parse("1.5")` each take 125 MB, and at the highest precision they'd need 128 GiB. At ten million bits, `parse("1e99999999999999999999")` takes 3 s to give an infinity, and at the highest it would run out of memory, which rule 5 could be read to forbid. Shortcuts would add a case to each of those calls and their proofs.
+
 ## Rules that must always hold
 1. My result is the true answer rounded once, in the direction that I chose, whatever my operands' precisions. Nearest ties go to even.
 2. The note never lies: it says exact, rounded up or rounded down just when my result is equal to, above or below the true answer.

@@ -36,6 +36,7 @@ A call that may round returns a `Rounded { value, accuracy }`. The accuracy is `
 | Convert it | `x.to_decimal(digits)`, `to_f64()`, `to_int()`, and `"{x}"` for the shortest text that reads back at its precision |
 
 - A precision is from 1 to 2^40 bits, memory allowing. Finite magnitudes other than zero are from 2^-(2^60) to just under 2^(2^60). An answer outside that range is rounded in your direction too, to an infinity, a zero or the last value inside it.
+- A call may take time and memory according to the precision that you ask for, even if its answer is short or out of range. Parsing "1.5" at a billion bits takes 125 MB.
 - Infinities and signed zeros follow IEEE 754, but there's no NaN. A call such as 0 / 0 fails with `Undefined`, and `parse` fails with `InvalidNumber`.
 - A Float has no `==`. Use `compare`, which returns -1, 0 or 1.
 - At 200 bits, a sum or a product takes under 0.1 µs, a quotient about 0.15 µs and a root about 0.6 µs. At a million bits, a product takes about 3 ms and a root 35 ms. tools/bench.stet measures these.
@@ -60,7 +61,7 @@ The proofs rely on the claims of Stet's `big` package. "Rounded once" is defined
 
 **Only tested:**
 - That `parse`, `to_decimal` and `"{x}"` always finish, and don't panic.
-- That `"{x}"` is the shortest such text, and the nearest of those, and which layout a text has.
+- That `"{x}"` is the shortest such text, and the nearest of those, and which layout a text has. The smallest magnitude is an exception: it prints with all the digits that its precision calls for, though a shorter text would underflow to it.
 - The bytes that a sum or a multiply-add really takes, which would also show a list that's built and never used. test/memory.py measures them at gaps from 0 to 2^59.
 - That a result holds only the memory that its own precision needs. test/kept_results.py measures that for every call that rounds to a Float.
 - That a call rounds to nearest, with ties going to even, if you leave out the direction. The claims are about the direction that it's given.

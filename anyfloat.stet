@@ -44,7 +44,8 @@ pub type Float {
 }
   claim if @magnitude is :finite(number) { can_hold(@precision, number) }
 
-// A mantissa isn't padded to the precision, so a short number such as 3 is cheap at any precision.
+// A mantissa needn't fill the precision, so raising that costs nothing. One that comes from a
+// division, a root or a parsed fraction may fill it with zeros.
 type Magnitude = finite(Dyadic) | infinite
 
 // The number mantissa * 2^exponent.

@@ -64,7 +64,8 @@ pub fn Float.to_decimal(
   Rounded { value: @signed(value.scientific()), accuracy }
 }
 
-// A value prints as the fewest digits that `parse` reads back as that value, at its precision.
+// A value prints as the fewest digits that `parse` reads back as that value, at its precision. The
+// smallest one prints as if the range went on below it.
 pub Float is Shown {
   fn text(self) -> Text {
     claim result.starts_with("-") == @is_negative
