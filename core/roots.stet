@@ -27,7 +27,7 @@ pub fn square_root(number: Dyadic, bits: Size) -> Truncated {
 }
 
 // Returns the root rounded down, and whether that lost anything.
-fn whole_root(square: Nat) -> (Nat, Bool) {
+pub fn whole_root(square: Nat) -> (Nat, Bool) {
   claim is_floor_root(result.0.value(), square.value())
   claim result.1 == (result.0.value() * result.0.value() != square.value())
 

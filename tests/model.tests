@@ -3,6 +3,7 @@
 
 import anyfloat { Accuracy, Float, Precision, Rounded, Rounding }
 import big { Integer }
+import ../core/intervals { Interval }
 
 // The denominator is positive.
 pub data Fraction { numerator: Integer, denominator: Integer }
@@ -48,6 +49,16 @@ pub fn Fraction.over(self, other: Fraction) -> Fraction {
 
 pub fn Fraction.compare(self, other: Fraction) -> Int {
   @numerator.mul(other.denominator).compare(other.numerator.mul(@denominator))
+}
+
+pub fn ends(interval: Interval) -> [Fraction; 2] {
+  unit = power(2, interval.exponent)
+  [steps(interval.low.to_integer(), unit), steps(interval.high.to_integer(), unit)]
+}
+
+pub fn holds(interval: Interval, x: Fraction) -> Bool {
+  [low, high] = ends(interval)
+  low.compare(x) <= 0 <= high.compare(x)
 }
 
 // A true answer. A root may be no fraction, but it can be compared with one.

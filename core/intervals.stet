@@ -1,0 +1,117 @@
+// Bounds on a magnitude that can't be worked out exactly. Every operation rounds its lower bound
+// down and its upper bound up, so a calculation keeps track of its own error.
+
+import big { Nat }
+import ./dyadic { Dyadic, Exponent, Truncated }
+import ./mantissas { has_low_bits, plus_one }
+import ./roots { whole_root }
+
+// The numbers from low * 2^exponent to high * 2^exponent. An operation keeps the higher of its
+// operands' `bits`, but an operand may be longer than that.
+pub data Interval { low: Nat, high: Nat, exponent: Exponent, bits: Size }
+
+pub fn Interval.exactly(number: Dyadic, bits: Size) -> Interval {
+  Interval { low: number.mantissa, high: number.mantissa, exponent: number.exponent, bits }
+}
+
+// A constant, which leaves the choice of bits to the other operand.
+pub fn whole(number: Size) -> Interval {
+  Interval.exactly(Dyadic { mantissa: Nat.from_u64(u64(number)), exponent: 0 }, 1)
+}
+
+// Everything in the interval is below 2^top.
+pub fn Interval.top(self) -> Int { @exponent + @high.bit_length() }
+
+// Whether nothing in this interval is above anything in the other.
+pub fn Interval.is_at_most(self, other: Interval) -> Bool {
+  upper = Dyadic { mantissa: @high, exponent: @exponent }
+  upper.compare(Dyadic { mantissa: other.low, exponent: other.exponent }) <= 0
+}
+
+// Rounds the bounds outward to multiples of 2^place.
+pub fn Interval.at(self, place: Exponent) -> Interval {
+  if place <= @exponent {
+    shift = @exponent - place
+    return Interval { low: @low.shl(shift), high: @high.shl(shift), exponent: place, bits: @bits }
+  }
+
+  // A longer shift would leave the same bounds.
+  shift = min(place - @exponent, max(@low.bit_length(), @high.bit_length()))
+  cut = @high.shr(shift)
+  high = if has_low_bits(@high, shift) { plus_one(cut) } else { cut }
+  Interval { low: @low.shr(shift), high, exponent: place, bits: @bits }
+}
+
+// Sets the bits that operations keep, and rounds away any more than that.
+pub fn Interval.with_bits(take self, bits: Size) -> Interval {
+  if @high.bit_length() <= bits { return Interval { ..self, bits } }
+  Interval { ..@at(@top() - bits), bits }
+}
+
+pub fn Interval.times_two_to(take self, shift: Int) -> Interval {
+  Interval { ..self, exponent: @exponent + shift }
+}
+
+pub fn Interval.plus(self, other: Interval) -> Interval {
+  (a, b) = lined_up(self, other)
+  Interval { ..a, low: a.low.add(b.low), high: a.high.add(b.high) }.with_bits(max(a.bits, b.bits))
+}
+
+// The magnitude of the difference.
+pub fn Interval.distance_to(self, other: Interval) -> Interval {
+  (a, b) = lined_up(self, other)
+  low = a.low.checked_sub(b.high) else b.low.checked_sub(a.high) else Nat.zero()
+  high = larger(excess(a.high, b.low), excess(b.high, a.low))
+  Interval { ..a, low, high }.with_bits(max(a.bits, b.bits))
+}
+
+pub fn Interval.times(self, other: Interval) -> Interval {
+  (low, high) = (@low.mul(other.low), @high.mul(other.high))
+  bits = max(@bits, other.bits)
+  Interval { low, high, exponent: @exponent + other.exponent, bits }.with_bits(bits)
+}
+
+pub fn Interval.squared(self) -> Interval { @times(self) }
+
+pub fn Interval.over(self, divisor: Interval) -> Interval {
+  bits = max(@bits, divisor.bits)
+  shift = max(0, bits + divisor.high.bit_length() - @high.bit_length())
+  lower = @low.shl(shift).div_rem(divisor.high) else panic("divided by zero")
+  upper = @high.shl(shift).div_rem(divisor.low) else panic("the divisor may be zero")
+  high = if upper.remainder.is_zero() { upper.quotient } else { plus_one(upper.quotient) }
+  exponent = @exponent - shift - divisor.exponent
+  Interval { low: lower.quotient, high, exponent, bits }.with_bits(bits)
+}
+
+pub fn Interval.square_root(self) -> Interval {
+  exponent = (@top() - 2 * @bits).floor_div(2)
+  square = @at(2 * exponent)
+  (root, has_more) = whole_root(square.high)
+  high = if has_more { plus_one(root) } else { root }
+  Interval { low: whole_root(square.low).0, high, exponent, bits: @bits }
+}
+
+// The first `bits` + 1 bits, if everything strictly between the bounds has the same ones.
+//
+// Leaving the bounds out settles an answer that's just beside a float, such as the cosine of a tiny
+// angle. Its upper bound would be exactly 1 for more bits than we could ever work out.
+pub fn Interval.leading_bits(self, bits: Size) -> Truncated? {
+  if @low.is_zero() { return none }
+  cut = @at(@exponent + @low.bit_length() - bits - 1)
+  if cut.high.compare(plus_one(cut.low)) > 0 { return none }
+  Truncated { kept: Dyadic { mantissa: cut.low, exponent: cut.exponent }, has_more: true }
+}
+
+// Gives two intervals the same exponent. That's exact, since their difference may cancel any number
+// of bits, unless one lies wholly below the bits that are kept of the other.
+fn lined_up(a: Interval, b: Interval) -> (Interval, Interval) {
+  last_kept = max(a.top(), b.top()) - max(a.bits, b.bits)
+  place = if min(a.top(), b.top()) <= last_kept { last_kept } else { min(a.exponent, b.exponent) }
+  (a.at(place), b.at(place))
+}
+
+fn excess(a: Nat, b: Nat) -> Nat { a.checked_sub(b) else Nat.zero() }
+
+fn larger(take a: Nat, take b: Nat) -> Nat {
+  if a.compare(b) >= 0 { a } else { b }
+}
