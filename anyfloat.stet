@@ -5,14 +5,17 @@
 
 pub module
 
-part arithmetic, machine, meaning, text, proofs/limits, proofs/machine, proofs/values
+part arithmetic, machine, meaning, narrowing, text, trigonometry
+part proofs/limits, proofs/machine, proofs/values
 
 import big { Integer, Nat }
 import ./core/digits
 import ./core/dyadic { Dyadic, Truncated }
 import ./core/grains { Truth, top_of, true_scaling, two_to }
+import ./core/intervals { Signed }
 import ./core/mantissas
 import ./core/numerals
+import ./core/pi { pi }
 import ./core/products
 import ./core/remainders
 import ./core/roots

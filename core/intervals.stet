@@ -10,6 +10,9 @@ import ./roots { whole_root }
 // operands' `bits`, but an operand may be longer than that.
 pub data Interval { low: Nat, high: Nat, exponent: Exponent, bits: Size }
 
+// Bounds on an answer whose sign is known.
+pub data Signed { is_negative: Bool, magnitude: Interval }
+
 pub fn Interval.exactly(number: Dyadic, bits: Size) -> Interval {
   Interval { low: number.mantissa, high: number.mantissa, exponent: number.exponent, bits }
 }
@@ -17,6 +20,10 @@ pub fn Interval.exactly(number: Dyadic, bits: Size) -> Interval {
 // A constant, which leaves the choice of bits to the other operand.
 pub fn whole(number: Size) -> Interval {
   Interval.exactly(Dyadic { mantissa: Nat.from_u64(u64(number)), exponent: 0 }, 1)
+}
+
+pub fn Interval.signed(take self, is_negative: Bool) -> Signed {
+  Signed { is_negative, magnitude: self }
 }
 
 // Everything in the interval is below 2^top.

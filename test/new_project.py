@@ -116,6 +116,7 @@ class NewProject(unittest.TestCase):
             "rem: 1 exact",
             "rem_nearest: -1 exact",
             "sqrt: 1.4142135 rounded_down",
+            "pi: 3.1415927 rounded_up",
             "to_decimal: 7.00e0 exact",
             "to_f64: 7 exact",
             "to_int: 7 exact",

@@ -22,6 +22,9 @@ pub fn outcome(rounded: Rounded<Float>) -> (Text, Accuracy) {
   (spelled(rounded.value), rounded.accuracy)
 }
 
+// A result as it prints, and its note.
+pub fn shown(rounded: Rounded<Float>) -> Text { "{rounded.value} {rounded.accuracy}" }
+
 // Mostly tiny precisions, where ties are common, and those around the end of a 64-bit limb.
 pub fn random_precision(edit rng: Rng) -> Precision {
   match rng.below(3) {

@@ -31,9 +31,12 @@ fn written(result: Rounded<Float>) -> Text {
 
 fn answer(line: Str) -> Text? {
   words = line.words().list()
-  [operation, size, direction, first, ..] = words else return none
+  [operation, size, direction, ..] = words else return none
   (bits, rounding) = (try read_precision(size), try Rounding.from_name(direction))
-  if operation == "parse" { return written(Float.parse(first, bits, rounding)) }
+  if operation == "pi" { return written(Float.pi(bits, rounding)) }
+  if operation == "parse" {
+    return written(Float.parse(try words.get(3), bits, rounding))
+  }
 
   var operands = List<Float>()
   for word in words[3..] { operands.push(try read_operand(word)) }

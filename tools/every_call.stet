@@ -25,6 +25,8 @@ fn main() {
   show("rem_nearest", seven.rem_nearest(two))
   show("sqrt", two.sqrt())
 
+  show("pi", Float.pi(24))
+
   show("to_decimal", seven.to_decimal(3))
   show("to_f64", seven.to_f64())
   show("to_int", seven.to_int() else panic("7 fits in an Int"))

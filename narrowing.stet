@@ -1,0 +1,26 @@
+// Rounds an answer that can only be bounded, by narrowing its bounds until they settle the result.
+
+part of anyfloat
+
+// With this many spare bits, the first bounds nearly always do.
+const spare_bits = 64
+
+// `enclose` returns bounds that are about as many bits apart as it's asked for.
+//
+// The answer has to lie strictly between them, and the loop would never end for one that's exact or
+// a tie. So callers deal with those first.
+fn round_enclosed(
+  precision: Precision,
+  rounding: Rounding,
+  enclose: fn(Size) -> Signed,
+) -> Rounded<Float> {
+  var bits = precision + spare_bits
+  loop {
+    bounds = enclose(bits)
+    if bounds.magnitude.leading_bits(precision) is some(answer) {
+      return round_once(bounds.is_negative, answer, precision, rounding)
+    }
+
+    bits += bits / 2
+  }
+}

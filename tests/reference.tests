@@ -1,0 +1,55 @@
+// A slow, plain model of the functions whose answers aren't fractions. It adds up textbook series
+// to far more places than any test's operands can need, and keeps no track of their error.
+
+import anyfloat { Float, Precision, Rounded, Rounding }
+import big { Integer }
+import ../core/intervals { Interval, Signed }
+import ./model { Fraction, ends, expect_rounded, holds, power, whole }
+
+const places = 1200
+
+// Drops what's beyond the last place, so that fractions stay short.
+fn cut(x: Fraction) -> Fraction {
+  division = x.numerator.shl(places).div_rem_truncated(x.denominator) else panic("it's positive")
+  Fraction { numerator: division.quotient, denominator: Integer.from_int(1).shl(places) }
+}
+
+// The sum of a series, in which each term is the one before times `ratio(k)`.
+fn sum(first: Fraction, ratio: fn(Int) -> Fraction) -> Fraction {
+  var term = cut(first), total = cut(whole(0)), k = 0
+  while term.sign() != 0 {
+    total.numerator = total.numerator.add(term.numerator)
+    k += 1
+    term = cut(term.times(ratio(k)))
+  }
+
+  total
+}
+
+// Euler's series, for x from -1 to 1.
+fn small_atan(x: Fraction) -> Fraction {
+  divisor = whole(1).plus(x.times(x))
+  step = cut(x.times(x).over(divisor))
+  sum(x.over(divisor), k => step.times(whole(2 * k)).over(whole(2 * k + 1)))
+}
+
+// Machin's formula.
+pub fn pi() -> Fraction {
+  small_atan(power(5, -1)).times(whole(16)).minus(small_atan(power(239, -1)).times(whole(4)))
+}
+
+// Expects a call to round this answer rightly in every direction.
+pub fn expect_answer(answer: Fraction, precision: Precision, call: fn(Rounding) -> Rounded<Float>) {
+  for rounding in Rounding.all {
+    expect_rounded(call(rounding), :ratio(answer), precision, rounding)
+  }
+}
+
+// Expects bounds to hold the answer, and to lose no more than 12 of their bits. A result's spare
+// bits would hide either fault from nearly any test of results.
+pub fn expect_bounds(bounds: Signed, answer: Fraction, bits: Size) {
+  [low, high] = ends(bounds.magnitude)
+  expect bounds.is_negative == (answer.sign() < 0)
+  expect holds(bounds.magnitude, answer.abs())
+  expect high.minus(low).compare(low.times(power(2, 12 - bits))) <= 0
+}
