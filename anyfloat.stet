@@ -5,14 +5,15 @@
 
 pub module
 
-part arithmetic, machine, meaning, narrowing, text, trigonometry
+part arithmetic, exponentials, machine, meaning, narrowing, text, trigonometry
 part proofs/limits, proofs/machine, proofs/values
 
 import big { Integer, Nat }
 import ./core/digits
 import ./core/dyadic { Dyadic, Truncated }
 import ./core/grains { Truth, top_of, true_scaling, two_to }
-import ./core/intervals { Signed }
+import ./core/growth
+import ./core/intervals { Interval, Signed }
 import ./core/mantissas
 import ./core/numerals
 import ./core/pi { pi }

@@ -51,6 +51,8 @@ pub spec fn Truncated.suffices_for(self, bits: Int) -> Bool {
 
 pub fn Dyadic.zero() -> Dyadic { Dyadic { mantissa: Nat.zero(), exponent: 0 } }
 
+pub fn Dyadic.one() -> Dyadic { Dyadic { mantissa: Nat.from_u64(1), exponent: 0 } }
+
 pub fn Dyadic.is_zero(self) -> Bool { @mantissa.is_zero() }
 
 pub fn Dyadic.is_power_of_two(self) -> Bool {

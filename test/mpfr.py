@@ -20,7 +20,7 @@ DIRECTIONS = ["nearest_even", "toward_zero", "toward_positive", "toward_negative
 OPERATIONS = {
     "with_precision": ("set", 1), "add": ("add", 2), "sub": ("sub", 2), "mul": ("mul", 2),
     "div": ("div", 2), "rem": ("fmod", 2), "rem_nearest": ("remainder", 2), "sqrt": ("sqrt", 1),
-    "mul_add": ("fma", 3), "pi": ("const_pi", 0),
+    "mul_add": ("fma", 3), "pi": ("const_pi", 0), "exp": ("exp", 1),
 }
 
 
@@ -67,7 +67,8 @@ def random_operand(has_specials=True):
     sign, bits, longest_run = random.choice("+-"), "", random.choice([3, x.precision])
     while len(bits) < x.precision:
         bits += "1" * random.randint(1, longest_run) + "0" * random.randint(1, longest_run)
-    center = random.choice([0] * 6 + [LIMIT, -LIMIT, -LIMIT, LIMIT // 2, -LIMIT // 2, 1024, -1074])
+    center = random.choice(
+        [0] * 6 + [LIMIT, -LIMIT, -LIMIT, LIMIT // 2, -LIMIT // 2, 1024, -1074, 60])
     spread = random.choice([1, 1, 4, 70, 600, LIMIT])
     top = max(1 - LIMIT, min(LIMIT, center + random.randint(-spread, spread)))
     is_special = has_specials and random.random() < 0.1

@@ -117,6 +117,7 @@ class NewProject(unittest.TestCase):
             "rem_nearest: -1 exact",
             "sqrt: 1.4142135 rounded_down",
             "pi: 3.1415927 rounded_up",
+            "exp: 7.389056 rounded_up",
             "to_decimal: 7.00e0 exact",
             "to_f64: 7 exact",
             "to_int: 7 exact",

@@ -2,7 +2,7 @@
 
 import anyfloat { Float }
 import big { Integer }
-import ./samples { float }
+import ./samples { float, shown }
 
 // Only :nearest_even takes both 2.5 down to 2 and 3.5 up to 4.
 test "every call rounds to nearest by default, with ties going to even" {
@@ -33,3 +33,12 @@ test "every call rounds to nearest by default, with ties going to even" {
 }
 
 expect Float.from_f64(0.5).value.precision == 53
+
+// These answers are never ties, so only the four other directions can be told from the default.
+test "every call whose answer is irrational rounds to nearest by default" {
+  x = float(3, -2)
+  for bits in 1..40 {
+    expect shown(Float.pi(bits)) == shown(Float.pi(bits, :nearest_even))
+    expect shown(x.exp(bits)) == shown(x.exp(bits, :nearest_even))
+  }
+}

@@ -26,6 +26,11 @@ fn sum(first: Fraction, ratio: fn(Int) -> Fraction) -> Fraction {
   total
 }
 
+pub fn exp(x: Fraction) -> Fraction {
+  growth = sum(whole(1), k => x.abs().over(whole(k)))
+  if x.sign() < 0 { whole(1).over(growth) } else { growth }
+}
+
 // Euler's series, for x from -1 to 1.
 fn small_atan(x: Fraction) -> Fraction {
   divisor = whole(1).plus(x.times(x))

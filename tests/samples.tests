@@ -3,12 +3,24 @@
 import anyfloat { Accuracy, Float, Precision, Rounded }
 import big { Integer }
 import random { Rng }
+import ../core/dyadic { Dyadic }
 
 // mantissa * 2^exponent, which has to fit the precision.
 pub fn float(mantissa: Int, exponent: Int = 0, precision: Precision = 64) -> Float {
   made = Float.from_parts(Integer.from_int(mantissa), exponent, precision)
   expect made.accuracy == :exact
   made.value
+}
+
+// Nothing that took time or memory according to an exponent would get through these two.
+pub fn tiny() -> Float { float(1, -1_000_000_000_000_000, 53) }
+
+pub fn huge() -> Float { float(1, 1_000_000_000_000_000, 53) }
+
+// A finite value's magnitude, as core/ takes it.
+pub fn dyadic(x: Float) -> Dyadic {
+  parts = x.parts() else panic("an infinity has no parts")
+  Dyadic { mantissa: parts.mantissa.magnitude, exponent: parts.exponent }
 }
 
 // A value's sign and exact magnitude, such as "-3p4" for -3 * 2^4.
@@ -48,6 +60,14 @@ pub fn random_float(edit rng: Rng) -> Float {
   spread = [1, 8, 300][rng.below(3)]
   signed = if rng.below(2) == 0 { mantissa } else { mantissa.neg() }
   Float.from_parts(signed, rng.between(-spread, spread) - precision, precision).value
+}
+
+// A value that isn't zero, and whose magnitude is below 2^top.
+pub fn random_below(edit rng: Rng, top: Int) -> Float {
+  loop {
+    x = random_float(edit rng)
+    if not x.is_zero() and dyadic(x).top() <= top { return x }
+  }
 }
 
 // Zero and every value of three bits, of either sign, over a few octaves.

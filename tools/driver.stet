@@ -51,6 +51,7 @@ fn answer(line: Str) -> Text? {
     "rem_nearest" => written(x.rem_nearest(operands[1], bits, rounding))
     "sqrt" => written(x.sqrt(bits, rounding))
     "mul_add" => written(x.mul_add(operands[1], operands[2], bits, rounding))
+    "exp" => written(x.exp(bits, rounding))
     "to_decimal" => {
       result = x.to_decimal(bits, rounding)
       "{result.value} {result.accuracy}"

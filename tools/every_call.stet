@@ -26,6 +26,7 @@ fn main() {
   show("sqrt", two.sqrt())
 
   show("pi", Float.pi(24))
+  show("exp", two.exp())
 
   show("to_decimal", seven.to_decimal(3))
   show("to_f64", seven.to_f64())

@@ -1,0 +1,45 @@
+// The Taylor series of small arguments.
+
+import big { Nat }
+import ./intervals { Interval, whole }
+
+// The first term is x if the series is odd, and otherwise 1. Each later one is the one before times
+// its ratio, and times x^2 or x.
+pub table Series | is_odd: Bool | alternates: Bool {
+  exponential    | false        | false
+}
+
+// The numerator and the denominator, for the kth term after the first. It's never above 1.
+fn Series.ratio(self, k: Int) -> (Int, Int) {
+  match self {
+    :exponential => (1, k)
+  }
+}
+
+// Callers first bring an argument below 2^-depth. That takes about one step for each bit of depth,
+// and leaves about bits / depth terms, so the two balance near the square root.
+pub fn depth(bits: Size) -> Int { bits.isqrt() / 4 + 2 }
+
+// Bounds the sum of all the terms, for an x below one half.
+pub fn Series.sum(self, x: Interval) -> Interval {
+  require x.top() < 0
+
+  // An x below the last bit only has to count as tiny, and its square might not fit an exponent.
+  small = if x.top() < -x.bits { x.at(-x.bits) } else { x }
+  step = if @is_odd { small.squared() } else { small }
+  bits_per_term = -step.top()
+
+  // This is the sum from some term on, as a multiple of that term. Each term is at most half of the
+  // one before, so it's from 0 to 2 wherever we begin. Beginning too soon would only widen the
+  // bounds.
+  var rest = Interval { low: Nat.zero(), high: Nat.from_u64(2), exponent: 0, bits: 1 }
+  for k in reverse 1..x.bits.ceil_div(bits_per_term) + 1 {
+    // The later a term is, the fewer of its bits matter.
+    bits = x.bits - (k - 1) * bits_per_term + 8
+    (numerator, denominator) = @ratio(k)
+    later = step.with_bits(bits).times(rest).times(whole(numerator)).over(whole(denominator))
+    rest = if @alternates { whole(1).distance_to(later) } else { whole(1).plus(later) }
+  }
+
+  if @is_odd { x.times(rest) } else { rest }
+}
