@@ -15,6 +15,7 @@ pub table Undefined       | message: LogLine {
   remainder_of_infinity   | "an infinity has no remainder"
   remainder_by_zero       | "a division by zero has no remainder"
   not_a_number            | "a NaN has no value"
+  logarithm_of_negative   | "a negative number has no logarithm"
 }
 
 pub Undefined is Shown {

@@ -18,6 +18,24 @@ pub fn Float.exp(
   })
 }
 
+// Returns the natural logarithm. That of either zero is minus infinity.
+pub fn Float.ln(
+  self,
+  precision: Precision? = none,
+  rounding: Rounding = :nearest_even,
+) -> Rounded<Float> fails Undefined {
+  if @is_negative and not @is_zero() { fail :logarithm_of_negative }
+
+  wanted = precision else @precision
+  :finite(x) = @magnitude else return exact_infinity(false, wanted)
+  if x.is_zero() { return exact_infinity(true, wanted) }
+  if @magnitude.versus_one() == 0 { return exact_zero(false, wanted) }
+  round_enclosed(wanted, rounding, bits => growth.logarithm(x, bits))
+}
+
+// Returns -1, 0 or 1, as this magnitude is less than, equal to or greater than 1.
+fn Magnitude.versus_one(self) -> Int { @compare(:finite(Dyadic.one())) }
+
 fn zero_or_infinity(is_negative: Bool, is_infinite: Bool, precision: Precision) -> Rounded<Float> {
   if is_infinite {
     exact_infinity(is_negative, precision)

@@ -1,5 +1,6 @@
-// Bounds on exponentials.
+// Bounds on exponentials and logarithms.
 
+import ./dyadic { Dyadic }
 import ./intervals { Interval, Signed, whole }
 import ./series { Series }
 
@@ -23,4 +24,19 @@ fn positive_exponential(x: Interval, bits: Size) -> Interval {
   var growth = Series.exponential.sum(x.with_bits(bits + halvings).times_two_to(-halvings))
   for _ in 0..halvings { growth = growth.squared() }
   growth
+}
+
+// Bounds the logarithm of a positive number other than 1.
+pub fn logarithm(x: Dyadic, bits: Size) -> Signed {
+  // ln x is twice ln sqrt(x). A root halves the exponent too, so a huge one only takes 60 more.
+  depth = series.depth(bits)
+  var root = Interval.exactly(x, bits + depth), halvings = 0
+  while root.distance_to(whole(1)).top() > -depth {
+    root = root.square_root()
+    halvings += 1
+  }
+
+  // ln r = 2 atanh((r - 1) / (r + 1))
+  ratio = root.distance_to(whole(1)).over(root.plus(whole(1)))
+  Series.hyperbolic_arctangent.sum(ratio).times_two_to(halvings + 1).signed(x.top() <= 0)
 }

@@ -5,14 +5,16 @@ import ./intervals { Interval, whole }
 
 // The first term is x if the series is odd, and otherwise 1. Each later one is the one before times
 // its ratio, and times x^2 or x.
-pub table Series | is_odd: Bool | alternates: Bool {
-  exponential    | false        | false
+pub table Series        | is_odd: Bool | alternates: Bool {
+  exponential           | false        | false
+  hyperbolic_arctangent | true         | false
 }
 
 // The numerator and the denominator, for the kth term after the first. It's never above 1.
 fn Series.ratio(self, k: Int) -> (Int, Int) {
   match self {
     :exponential => (1, k)
+    :hyperbolic_arctangent => (2 * k - 1, 2 * k + 1)
   }
 }
 

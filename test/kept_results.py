@@ -40,7 +40,7 @@ CALLS = [
     'Float.parse("1." + zeros + "1", {bits})', 'Float.parse("1" + zeros, {bits})',
     'Float.parse(zeros + "1", {bits})',
     "Float.from_int(7, {bits})", "Float.from_f64(0.1, {bits})",
-    "Float.pi({bits})", "long.exp({bits})",
+    "Float.pi({bits})", "long.exp({bits})", "long.ln({bits})",
 ]
 
 # Without the ballast, the peak might come while the operands are made, and hide the results.

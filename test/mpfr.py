@@ -20,7 +20,7 @@ DIRECTIONS = ["nearest_even", "toward_zero", "toward_positive", "toward_negative
 OPERATIONS = {
     "with_precision": ("set", 1), "add": ("add", 2), "sub": ("sub", 2), "mul": ("mul", 2),
     "div": ("div", 2), "rem": ("fmod", 2), "rem_nearest": ("remainder", 2), "sqrt": ("sqrt", 1),
-    "mul_add": ("fma", 3), "pi": ("const_pi", 0), "exp": ("exp", 1),
+    "mul_add": ("fma", 3), "pi": ("const_pi", 0), "exp": ("exp", 1), "ln": ("log", 1),
 }
 
 

@@ -92,6 +92,7 @@ class NewProject(unittest.TestCase):
             "an infinity has no remainder",
             "a division by zero has no remainder",
             "a NaN has no value",
+            "a negative number has no logarithm",
             "expected a decimal number, such as -1.5e30 or inf",
         ])
 
@@ -118,6 +119,7 @@ class NewProject(unittest.TestCase):
             "sqrt: 1.4142135 rounded_down",
             "pi: 3.1415927 rounded_up",
             "exp: 7.389056 rounded_up",
+            "ln: 0.6931472 rounded_up",
             "to_decimal: 7.00e0 exact",
             "to_f64: 7 exact",
             "to_int: 7 exact",

@@ -40,5 +40,6 @@ test "every call whose answer is irrational rounds to nearest by default" {
   for bits in 1..40 {
     expect shown(Float.pi(bits)) == shown(Float.pi(bits, :nearest_even))
     expect shown(x.exp(bits)) == shown(x.exp(bits, :nearest_even))
+    expect shown(x.ln(bits)) == shown(x.ln(bits, :nearest_even))
   }
 }

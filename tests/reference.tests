@@ -31,6 +31,18 @@ pub fn exp(x: Fraction) -> Fraction {
   if x.sign() < 0 { whole(1).over(growth) } else { growth }
 }
 
+pub fn ln(x: Fraction) -> Fraction {
+  twos = x.numerator.magnitude.bit_length() - x.denominator.magnitude.bit_length()
+  small_ln(x.over(power(2, twos))).plus(small_ln(whole(2)).times(whole(twos)))
+}
+
+// For x from 1/2 to 2.
+fn small_ln(x: Fraction) -> Fraction {
+  z = x.minus(whole(1)).over(x.plus(whole(1)))
+  step = cut(z.times(z))
+  sum(z.times(whole(2)), k => step.times(whole(2 * k - 1)).over(whole(2 * k + 1)))
+}
+
 // Euler's series, for x from -1 to 1.
 fn small_atan(x: Fraction) -> Fraction {
   divisor = whole(1).plus(x.times(x))
