@@ -17,6 +17,7 @@ import ./core/intervals { Interval, Signed }
 import ./core/mantissas
 import ./core/numerals
 import ./core/pi { pi }
+import ./core/powers
 import ./core/products
 import ./core/remainders
 import ./core/roots

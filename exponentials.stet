@@ -33,6 +33,53 @@ pub fn Float.ln(
   round_enclosed(wanted, rounding, bits => growth.logarithm(x, bits))
 }
 
+// Returns this value to a power, which has to be whole if this is a finite negative number.
+// Anything to the power zero is 1, and so is any power of 1.
+pub fn Float.pow(
+  self,
+  power: Float,
+  precision: Precision? = none,
+  rounding: Rounding = :nearest_even,
+) -> Rounded<Float> fails Undefined {
+  parity = power.magnitude.parity()
+  if @is_negative and not @is_zero() and not @is_infinite() and parity == :fractional {
+    fail :fractional_power_of_negative
+  }
+
+  wanted = precision else max(@precision, power.precision)
+  is_negative = @is_negative and parity == :odd
+  versus_one = @magnitude.versus_one()
+  if power.is_zero() or versus_one == 0 { return exact_one(is_negative, wanted) }
+
+  if @magnitude is :finite(x) and not x.is_zero() and power.magnitude is :finite(y) {
+    // A tie has one more bit than the precision.
+    if powers.exact_power(x, y, power.is_negative, wanted + 1) is some(kept) {
+      return round_once(is_negative, Truncated { kept }, wanted, rounding)
+    }
+
+    return round_enclosed(wanted, rounding, bits => {
+      growth.power(x, y, power.is_negative, bits).signed(is_negative)
+    })
+  }
+
+  zero_or_infinity(is_negative, (versus_one > 0) != power.is_negative, wanted)
+}
+
+type Parity = even | odd | fractional
+
+// As a power, an infinity acts like an even number.
+fn Magnitude.parity(self) -> Parity {
+  :finite(number) = self else return :even
+  lowest_place = number.reduced().exponent
+  if number.is_zero() or lowest_place > 0 {
+    :even
+  } else if lowest_place == 0 {
+    :odd
+  } else {
+    :fractional
+  }
+}
+
 // Returns -1, 0 or 1, as this magnitude is less than, equal to or greater than 1.
 fn Magnitude.versus_one(self) -> Int { @compare(:finite(Dyadic.one())) }
 

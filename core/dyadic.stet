@@ -67,6 +67,12 @@ pub fn Dyadic.is_power_of_two(self) -> Bool {
   zeros == @mantissa.bit_length() - 1
 }
 
+// The same number with an odd mantissa, unless it's zero.
+pub fn Dyadic.reduced(self) -> Dyadic {
+  zeros = mantissas.trailing_zeros(@mantissa) else return Dyadic.zero()
+  Dyadic { mantissa: @mantissa.shr(zeros), exponent: @exponent + zeros }
+}
+
 // The place just above the highest bit. Unless it's zero, the number is in 2^(top - 1)..2^top.
 pub fn Dyadic.top(self) -> Int { @exponent + @mantissa.bit_length() }
 

@@ -1,4 +1,4 @@
-// Bounds on exponentials and logarithms.
+// Bounds on exponentials, logarithms and powers.
 
 import ./dyadic { Dyadic }
 import ./intervals { Interval, Signed, whole }
@@ -6,6 +6,14 @@ import ./series { Series }
 
 // e^(2^60) is over 2^(1.4 * 2^60), so it and its reciprocal are far outside any float's range.
 const far_top = 60
+
+// Bounds base^exponent, or base^-exponent if `is_inverse`. The base isn't 0 or 1.
+pub fn power(base: Dyadic, exponent: Dyadic, is_inverse: Bool, bits: Size) -> Interval {
+  // The bits of the product's whole part only decide the answer's exponent.
+  log = logarithm(base, bits + far_top)
+  product = log.magnitude.times(Interval.exactly(exponent, bits))
+  exponential(product.signed(log.is_negative != is_inverse), bits)
+}
 
 // Bounds e^x, or gives a stand-in that overflows or underflows just as it does.
 pub fn exponential(x: Signed, bits: Size) -> Interval {

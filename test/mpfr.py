@@ -21,6 +21,7 @@ OPERATIONS = {
     "with_precision": ("set", 1), "add": ("add", 2), "sub": ("sub", 2), "mul": ("mul", 2),
     "div": ("div", 2), "rem": ("fmod", 2), "rem_nearest": ("remainder", 2), "sqrt": ("sqrt", 1),
     "mul_add": ("fma", 3), "pi": ("const_pi", 0), "exp": ("exp", 1), "ln": ("log", 1),
+    "pow": ("pow", 2),
 }
 
 

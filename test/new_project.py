@@ -93,6 +93,7 @@ class NewProject(unittest.TestCase):
             "a division by zero has no remainder",
             "a NaN has no value",
             "a negative number has no logarithm",
+            "a negative number can only be raised to a whole power",
             "expected a decimal number, such as -1.5e30 or inf",
         ])
 
@@ -120,6 +121,7 @@ class NewProject(unittest.TestCase):
             "pi: 3.1415927 rounded_up",
             "exp: 7.389056 rounded_up",
             "ln: 0.6931472 rounded_up",
+            "pow: 49 exact",
             "to_decimal: 7.00e0 exact",
             "to_f64: 7 exact",
             "to_int: 7 exact",

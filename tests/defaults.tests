@@ -22,6 +22,7 @@ test "every call rounds to nearest by default, with ties going to even" {
     tie.rem(large, 2),
     tie.rem_nearest(large, 2),
     float(halves * halves, -2).sqrt(2),
+    float(halves * halves, -2).pow(float(1, -1), 2),
   ]
 
   for result in results { expect result.value.compare(float(even)) == 0 }

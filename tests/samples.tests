@@ -62,11 +62,11 @@ pub fn random_float(edit rng: Rng) -> Float {
   Float.from_parts(signed, rng.between(-spread, spread) - precision, precision).value
 }
 
-// A value that isn't zero, and whose magnitude is below 2^top.
+// A value whose magnitude is below 2^top, but not so tiny that the model would run out of places.
 pub fn random_below(edit rng: Rng, top: Int) -> Float {
   loop {
     x = random_float(edit rng)
-    if not x.is_zero() and dyadic(x).top() <= top { return x }
+    if not x.is_zero() and -300 < dyadic(x).top() <= top { return x }
   }
 }
 

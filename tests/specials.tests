@@ -38,3 +38,15 @@ test "sums of zeros and infinities are the processor's" {
     expect_answer(expected, () => exactly(x).mul_add(exactly(y), exactly(z), 9, rounding))
   }
 }
+
+test "powers of zeros, ones and infinities are the processor's" {
+  (x, y, rounding) = (each(specials), each(specials), each(Rounding.all))
+  for scale in [1.0, 0.25] {
+    for power in [y, y / 2.0] {
+      expect_answer(
+        (x * scale).pow(power),
+        () => exactly(x * scale).pow(exactly(power), 9, rounding),
+      )
+    }
+  }
+}

@@ -53,6 +53,7 @@ fn answer(line: Str) -> Text? {
     "mul_add" => written(x.mul_add(operands[1], operands[2], bits, rounding))
     "exp" => written(x.exp(bits, rounding))
     "ln" => written(x.ln(bits, rounding))
+    "pow" => written(x.pow(operands[1], bits, rounding))
     "to_decimal" => {
       result = x.to_decimal(bits, rounding)
       "{result.value} {result.accuracy}"

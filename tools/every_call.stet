@@ -28,6 +28,7 @@ fn main() {
   show("pi", Float.pi(24))
   show("exp", two.exp())
   show("ln", two.ln())
+  show("pow", seven.pow(two))
 
   show("to_decimal", seven.to_decimal(3))
   show("to_f64", seven.to_f64())

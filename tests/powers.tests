@@ -1,0 +1,95 @@
+import anyfloat { Float, Rounding, exponent_limit }
+import random
+import ../core/growth
+import ./model { fraction }
+import ./reference { expect_answer, expect_bounds }
+import ./samples { dyadic, float, huge, outcome, random_below, random_precision, shown, tiny }
+
+test "a power that fits is exact in every direction" {
+  rounding = each(Rounding.all)
+  expect shown(float(25, -2).pow(float(3, -1), 53, rounding)) == "15.625 exact"
+  expect shown(float(1, -4).pow(float(-3, -2), 53, rounding)) == "8 exact"
+  expect shown(float(-2).pow(float(-3), 53, rounding)) == "-0.125 exact"
+  expect outcome(float(1, 3 << 58).pow(float(-5, -58), 1, rounding)) == ("1p-15", :exact)
+
+  // A quotient's mantissa is filled with zeros.
+  (nine, half) = (float(27).div(float(3)).value, float(3).div(float(6)).value)
+  expect shown(nine.pow(half, 2, rounding)) == "3 exact"
+}
+
+test "a tie is broken as chosen" {
+  expect shown(float(10).pow(float(23), 53)) == "1e23 rounded_down"
+  expect shown(float(10).pow(float(23), 53, :nearest_away)) == "1.0000000000000001e23 rounded_up"
+  expect shown(float(25).pow(float(3, -1), 6)) == "124 rounded_down"
+  expect shown(float(25).pow(float(3, -1), 6, :nearest_away)) == "126 rounded_up"
+}
+
+// The precisions lie on both sides of the answer's length, where the exact path ends.
+test "every small power whose answer is a fraction agrees with the model" {
+  (mantissa, halvings) = (each(1, 3, 5, 7, 15, 17), each(0..3))
+  base = float(mantissa.pow(1 << halvings), -3 * (1 << halvings))
+  for count in [-3, -1, 1, 2, 3, 5] {
+    answer = model.power(mantissa, count).times(model.power(2, -3 * count))
+    length = mantissa.pow(count.abs()).to_radix(2, 0).size
+    for bits in max(1, length - 3)..=length {
+      expect_answer(answer, bits, rounding => base.pow(float(count, -halvings), bits, rounding))
+    }
+  }
+}
+
+test "other powers and their bounds agree with the model" (seed: u64) {
+  var rng = random.new(seed)
+  (precision, bits) = (random_precision(edit rng), rng.between(16, 300))
+
+  // The last bit keeps the base from being a square, or a power of two.
+  x = random_below(edit rng, 8).abs().add(float(1, -521), 600).value
+  y = random_below(edit rng, -1)
+  answer = reference.exp(fraction(y).times(reference.ln(fraction(x))))
+  expect_answer(answer, precision, rounding => x.pow(y, precision, rounding))
+  expect_bounds(growth.power(dyadic(x), dyadic(y), y.is_negative, bits).signed(false), answer, bits)
+}
+
+test "a power has the higher precision of its operands" {
+  expect float(3, 0, 10).pow(float(1, -1, 20)).value.precision == 20
+  expect float(3, 0, 30).pow(float(1, -1, 20)).value.precision == 30
+}
+
+test "a negative number has whole powers of any size, and no others" {
+  long_odd = float(1, 200).add(float(1), 201).value
+  expect shown(float(-1).pow(huge())) == "1 exact"
+  expect shown(float(-1).pow(long_odd)) == "-1 exact"
+  expect shown(float(-3).pow(long_odd)) == "-inf rounded_down"
+  expect shown(float(-3).pow(long_odd.neg())) == "-0 rounded_up"
+
+  // This is about -e.
+  near_minus_one = float(-1).sub(float(1, -200), 201).value
+  expect shown(near_minus_one.pow(long_odd, 53)) == "-2.718281828459045 rounded_up"
+
+  expect float(-8).pow(float(1, -1)) fails :fractional_power_of_negative
+  expect float(-1).pow(tiny()) fails :fractional_power_of_negative
+}
+
+test "a tiny power is just beside 1" {
+  expect shown(float(3).pow(tiny(), 53)) == "1 rounded_down"
+  expect shown(huge().pow(tiny(), 53, :toward_positive)) == "1.0000000000000002 rounded_up"
+  expect shown(float(1, -2).pow(tiny(), 53, :toward_zero)) == "0.9999999999999999 rounded_down"
+}
+
+test "powers at the ends of the range" {
+  (two, smallest) = (float(2), "1p{-exponent_limit}")
+  expect outcome(two.pow(float(exponent_limit - 1))) == ("1p{exponent_limit - 1}", :exact)
+  expect outcome(two.pow(float(1, 60))) == ("inf", :rounded_up)
+  expect outcome(two.pow(float(-1, 60))) == (smallest, :exact)
+
+  // Half of the smallest value is a tie.
+  expect outcome(two.pow(float(-exponent_limit - 1))) == ("0", :rounded_down)
+  expect outcome(two.pow(float(-exponent_limit - 1), 53, :nearest_away)) == (smallest, :rounded_up)
+  expect outcome(two.pow(float(-2 * exponent_limit - 1, -1))) == (smallest, :rounded_up)
+}
+
+test "a power far outside the range finishes, even if it's a power of two" {
+  base = each(float(2), float(3), float(4), huge(), float(1, exponent_limit - 1))
+  power = each(float(1, 61), float((1 << 61) + 1), float(1, 62), float(1, 64), huge())
+  expect outcome(base.pow(power)) == ("inf", :rounded_up)
+  expect outcome(base.pow(power.neg())) == ("0", :rounded_down)
+}
