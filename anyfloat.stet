@@ -9,6 +9,7 @@ part arithmetic, exponentials, machine, meaning, narrowing, text, trigonometry
 part proofs/limits, proofs/machine, proofs/values
 
 import big { Integer, Nat }
+import ./core/angles
 import ./core/digits
 import ./core/dyadic { Dyadic, Truncated }
 import ./core/grains { Truth, top_of, true_scaling, two_to }

@@ -17,6 +17,9 @@ pub table Undefined            | message: LogLine {
   not_a_number                 | "a NaN has no value"
   logarithm_of_negative        | "a negative number has no logarithm"
   fractional_power_of_negative | "a negative number can only be raised to a whole power"
+  sine_of_infinity             | "an infinity has no sine"
+  cosine_of_infinity           | "an infinity has no cosine"
+  tangent_of_infinity          | "an infinity has no tangent"
 }
 
 pub Undefined is Shown {

@@ -26,6 +26,10 @@ pub fn Interval.signed(take self, is_negative: Bool) -> Signed {
   Signed { is_negative, magnitude: self }
 }
 
+pub fn Signed.negated_if(take self, is_negated: Bool) -> Signed {
+  Signed { ..self, is_negative: @is_negative != is_negated }
+}
+
 // Everything in the interval is below 2^top.
 pub fn Interval.top(self) -> Int { @exponent + @high.bit_length() }
 
@@ -33,6 +37,11 @@ pub fn Interval.top(self) -> Int { @exponent + @high.bit_length() }
 pub fn Interval.is_at_most(self, other: Interval) -> Bool {
   upper = Dyadic { mantissa: @high, exponent: @exponent }
   upper.compare(Dyadic { mantissa: other.low, exponent: other.exponent }) <= 0
+}
+
+// Whether the bounds differ by less than 2^-bits of the lower one.
+pub fn Interval.is_known_to(self, bits: Size) -> Bool {
+  excess(@high, @low).bit_length() + bits < @low.bit_length()
 }
 
 // Rounds the bounds outward to multiples of 2^place.
@@ -53,6 +62,11 @@ pub fn Interval.at(self, place: Exponent) -> Interval {
 pub fn Interval.with_bits(take self, bits: Size) -> Interval {
   if @high.bit_length() <= bits { return Interval { ..self, bits } }
   Interval { ..@at(@top() - bits), bits }
+}
+
+// Raises the lower bound, for a number that's known to be no less than one in the other interval.
+pub fn Interval.at_least(self, floor: Interval) -> Interval {
+  Interval { ..self, low: larger(@low, floor.at(@exponent).low) }
 }
 
 pub fn Interval.times_two_to(take self, shift: Int) -> Interval {

@@ -7,6 +7,7 @@ import ./intervals { Interval, whole }
 // its ratio, and times x^2 or x.
 pub table Series        | is_odd: Bool | alternates: Bool {
   exponential           | false        | false
+  sine                  | true         | true
   hyperbolic_arctangent | true         | false
 }
 
@@ -14,6 +15,7 @@ pub table Series        | is_odd: Bool | alternates: Bool {
 fn Series.ratio(self, k: Int) -> (Int, Int) {
   match self {
     :exponential => (1, k)
+    :sine => (1, 2 * k * (2 * k + 1))
     :hyperbolic_arctangent => (2 * k - 1, 2 * k + 1)
   }
 }

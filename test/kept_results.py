@@ -42,6 +42,7 @@ CALLS = [
     "Float.from_int(7, {bits})", "Float.from_f64(0.1, {bits})",
     "Float.pi({bits})", "long.exp({bits})", "long.ln({bits})",
     "long.pow(three, {bits})", "three.pow(long, {bits})", "three.pow(three, {bits})",
+    "long.sin({bits})", "long.cos({bits})", "long.tan({bits})",
 ]
 
 # Without the ballast, the peak might come while the operands are made, and hide the results.

@@ -12,6 +12,7 @@ import sys
 from ctypes import byref, c_double, c_int, c_long, c_size_t, c_void_p, create_string_buffer
 
 LIMIT = 1 << 60
+ANGLE_LIMIT = 1 << 20
 
 # In MPFR's order. Its arithmetic has no nearest_away, which only the model tests.
 DIRECTIONS = ["nearest_even", "toward_zero", "toward_positive", "toward_negative", "away_from_zero"]
@@ -21,7 +22,7 @@ OPERATIONS = {
     "with_precision": ("set", 1), "add": ("add", 2), "sub": ("sub", 2), "mul": ("mul", 2),
     "div": ("div", 2), "rem": ("fmod", 2), "rem_nearest": ("remainder", 2), "sqrt": ("sqrt", 1),
     "mul_add": ("fma", 3), "pi": ("const_pi", 0), "exp": ("exp", 1), "ln": ("log", 1),
-    "pow": ("pow", 2),
+    "pow": ("pow", 2), "sin": ("sin", 1), "cos": ("cos", 1), "tan": ("tan", 1),
 }
 
 
@@ -103,8 +104,12 @@ def random_call():
         return f"{start} {x}/{x.precision}", f"{bits} {note(order)}"
     name, count = OPERATIONS[operation]
     operands = [random_operand() for _ in range(count)]
-    order = getattr(mpfr, "mpfr_" + name)(byref(result), *map(byref, operands), direction)
     line = start + "".join(f" {x}/{x.precision}" for x in operands)
+
+    # MPFR gives a zero or an infinity a very low exponent.
+    if operation in ("sin", "cos", "tan") and operands[0].exponent > ANGLE_LIMIT:
+        return line, "refused"
+    order = getattr(mpfr, "mpfr_" + name)(byref(result), *map(byref, operands), direction)
     return line, "undefined" if mpfr.mpfr_nan_p(byref(result)) else f"{result} {note(order)}"
 
 

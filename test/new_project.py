@@ -23,11 +23,12 @@ fn main() {
 
 # A log, unlike Console.print, puts quotes around whatever it takes for data.
 LOGGED_FAILURES = """\
-import my/anyfloat { InvalidNumber, Undefined }
+import my/anyfloat { AngleTooLarge, InvalidNumber, Undefined }
 
 fn main() {
   for failure in Undefined.all { Log.line("{failure}") }
   Log.line("{InvalidNumber {}}")
+  Log.line("{AngleTooLarge {}}")
 }
 """
 
@@ -94,7 +95,11 @@ class NewProject(unittest.TestCase):
             "a NaN has no value",
             "a negative number has no logarithm",
             "a negative number can only be raised to a whole power",
+            "an infinity has no sine",
+            "an infinity has no cosine",
+            "an infinity has no tangent",
             "expected a decimal number, such as -1.5e30 or inf",
+            "the angle is too large: its magnitude has to be below 2^1048576",
         ])
 
     def test_no_call_is_left_out(self):
@@ -122,6 +127,9 @@ class NewProject(unittest.TestCase):
             "exp: 7.389056 rounded_up",
             "ln: 0.6931472 rounded_up",
             "pow: 49 exact",
+            "sin: 0.9092974 rounded_down",
+            "cos: -0.41614684 rounded_down",
+            "tan: -2.1850398 rounded_up",
             "to_decimal: 7.00e0 exact",
             "to_f64: 7 exact",
             "to_int: 7 exact",

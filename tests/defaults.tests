@@ -42,5 +42,8 @@ test "every call whose answer is irrational rounds to nearest by default" {
     expect shown(Float.pi(bits)) == shown(Float.pi(bits, :nearest_even))
     expect shown(x.exp(bits)) == shown(x.exp(bits, :nearest_even))
     expect shown(x.ln(bits)) == shown(x.ln(bits, :nearest_even))
+    expect shown(x.sin(bits)) == shown(x.sin(bits, :nearest_even))
+    expect shown(x.cos(bits)) == shown(x.cos(bits, :nearest_even))
+    expect shown(x.tan(bits)) == shown(x.tan(bits, :nearest_even))
   }
 }

@@ -26,6 +26,7 @@ test "an operation's bounds hold its answer for each end of its operands" (seed:
         expect holds(a.distance_to(b), x.minus(y).abs())
         expect holds(a.times(b), x.times(y))
         expect b.low.is_zero() or holds(a.over(b), x.over(y))
+        expect x.compare(y) < 0 or holds(a.at_least(b), x)
         expect not a.is_at_most(b) or x.compare(y) <= 0
       }
     }

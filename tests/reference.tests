@@ -43,6 +43,12 @@ fn small_ln(x: Fraction) -> Fraction {
   sum(z.times(whole(2)), k => step.times(whole(2 * k - 1)).over(whole(2 * k + 1)))
 }
 
+pub fn sin(x: Fraction) -> Fraction { sum(x, k => x.times(x).over(whole(-2 * k * (2 * k + 1)))) }
+
+pub fn cos(x: Fraction) -> Fraction {
+  sum(whole(1), k => x.times(x).over(whole(-2 * k * (2 * k - 1))))
+}
+
 // Euler's series, for x from -1 to 1.
 fn small_atan(x: Fraction) -> Fraction {
   divisor = whole(1).plus(x.times(x))

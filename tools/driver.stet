@@ -3,7 +3,7 @@
 // A line is an operation, a precision, a direction and the operands, as in
 // "add 53 nearest_even 3p-1/2 -inf/8". There 3p-1/2 is 3 * 2^-1, with two bits of precision.
 
-import anyfloat { Float, Precision, Rounded, Rounding, Undefined }
+import anyfloat { AngleTooLarge, Float, Precision, Rounded, Rounding, Undefined }
 import big { Integer }
 import io
 
@@ -54,6 +54,9 @@ fn answer(line: Str) -> Text? {
     "exp" => written(x.exp(bits, rounding))
     "ln" => written(x.ln(bits, rounding))
     "pow" => written(x.pow(operands[1], bits, rounding))
+    "sin" => written(x.sin(bits, rounding))
+    "cos" => written(x.cos(bits, rounding))
+    "tan" => written(x.tan(bits, rounding))
     "to_decimal" => {
       result = x.to_decimal(bits, rounding)
       "{result.value} {result.accuracy}"
@@ -69,7 +72,7 @@ fn answer(line: Str) -> Text? {
 fn main() -> u8 {
   input = io.read_stdin().utf8_lossy()
   for line in input.lines() {
-    reply = answer(line) catch Undefined(_) { "undefined" }
+    reply = (answer(line) catch Undefined(_) { "undefined" }) catch AngleTooLarge(_) { "refused" }
     Console.print(reply else {
       Log.line("can't read {line}")
       return 1

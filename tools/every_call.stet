@@ -29,6 +29,9 @@ fn main() {
   show("exp", two.exp())
   show("ln", two.ln())
   show("pow", seven.pow(two))
+  show("sin", two.sin())
+  show("cos", two.cos())
+  show("tan", two.tan())
 
   show("to_decimal", seven.to_decimal(3))
   show("to_f64", seven.to_f64())
