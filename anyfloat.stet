@@ -15,6 +15,7 @@ import ./core/dyadic { Dyadic, Truncated }
 import ./core/grains { Truth, top_of, true_scaling, two_to }
 import ./core/growth
 import ./core/intervals { Interval, Signed }
+import ./core/inverse_angles
 import ./core/mantissas
 import ./core/numerals
 import ./core/pi { pi }

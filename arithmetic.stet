@@ -20,6 +20,8 @@ pub table Undefined            | message: LogLine {
   sine_of_infinity             | "an infinity has no sine"
   cosine_of_infinity           | "an infinity has no cosine"
   tangent_of_infinity          | "an infinity has no tangent"
+  arcsine_out_of_range         | "a number outside -1 to 1 has no arcsine"
+  arccosine_out_of_range       | "a number outside -1 to 1 has no arccosine"
 }
 
 pub Undefined is Shown {

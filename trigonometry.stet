@@ -61,3 +61,68 @@ pub fn Float.tan(
   if angle.is_zero() { return exact_zero(@is_negative, wanted) }
   round_enclosed(wanted, rounding, bits => angles.tangent(angle, bits).negated_if(@is_negative))
 }
+
+// Returns the angle from -pi/2 to pi/2 whose sine is this value.
+pub fn Float.asin(
+  self,
+  precision: Precision? = none,
+  rounding: Rounding = :nearest_even,
+) -> Rounded<Float> fails Undefined {
+  :finite(sine) = @magnitude else fail :arcsine_out_of_range
+  if @magnitude.versus_one() > 0 { fail :arcsine_out_of_range }
+
+  wanted = precision else @precision
+  if sine.is_zero() { return exact_zero(@is_negative, wanted) }
+  round_enclosed(wanted, rounding, bits => inverse_angles.arcsine(sine, bits).signed(@is_negative))
+}
+
+// Returns the angle from 0 to pi whose cosine is this value.
+pub fn Float.acos(
+  self,
+  precision: Precision? = none,
+  rounding: Rounding = :nearest_even,
+) -> Rounded<Float> fails Undefined {
+  :finite(cosine) = @magnitude else fail :arccosine_out_of_range
+  versus_one = @magnitude.versus_one()
+  if versus_one > 0 { fail :arccosine_out_of_range }
+
+  wanted = precision else @precision
+  if versus_one == 0 and not @is_negative { return exact_zero(false, wanted) }
+  round_enclosed(wanted, rounding, bits => {
+    inverse_angles.arccosine(@is_negative, cosine, bits).signed(false)
+  })
+}
+
+// Returns the angle from -pi/2 to pi/2 whose tangent is this value.
+pub fn Float.atan(
+  self,
+  precision: Precision? = none,
+  rounding: Rounding = :nearest_even,
+) -> Rounded<Float> {
+  @atan2(exact_one(false, 1).value, precision, rounding)
+}
+
+// Returns the angle of the point (x, y), from -pi to pi, where y is this value. It has y's sign. As
+// in IEEE 754, an x of -0 counts as being on the left, so the origin has an angle too.
+pub fn Float.atan2(
+  self,
+  x: Float,
+  precision: Precision? = none,
+  rounding: Rounding = :nearest_even,
+) -> Rounded<Float> {
+  wanted = precision else max(@precision, x.precision)
+  (rise, run) = finite_direction(@magnitude, x.magnitude)
+  if rise.is_zero() and not x.is_negative { return exact_zero(@is_negative, wanted) }
+
+  round_enclosed(wanted, rounding, bits => {
+    across = Interval.exactly(run, bits).signed(x.is_negative)
+    inverse_angles.angle_of(Interval.exactly(rise, bits), across, bits).signed(@is_negative)
+  })
+}
+
+// A finite point that has the same angle, and isn't the origin.
+fn finite_direction(y: Magnitude, x: Magnitude) -> (Dyadic, Dyadic) {
+  :finite(rise) =
+    y else return (Dyadic.one(), if x is :infinite { Dyadic.one() } else { Dyadic.zero() })
+  if x is :finite(run) and not rise.is_zero() { (rise, run) } else { (Dyadic.zero(), Dyadic.one()) }
+}

@@ -8,6 +8,7 @@ import ./intervals { Interval, whole }
 pub table Series        | is_odd: Bool | alternates: Bool {
   exponential           | false        | false
   sine                  | true         | true
+  arctangent            | true         | true
   hyperbolic_arctangent | true         | false
 }
 
@@ -16,7 +17,7 @@ fn Series.ratio(self, k: Int) -> (Int, Int) {
   match self {
     :exponential => (1, k)
     :sine => (1, 2 * k * (2 * k + 1))
-    :hyperbolic_arctangent => (2 * k - 1, 2 * k + 1)
+    :arctangent | :hyperbolic_arctangent => (2 * k - 1, 2 * k + 1)
   }
 }
 

@@ -19,6 +19,7 @@ OPERANDS = """\
 long = Float.from_int(2, 50_000).value.sqrt().value
 near = long.with_precision(49_990).value
 three = Float.from_int(3, 2).value
+short_of_one = long.div(three).value
 whole = Integer.from_int(3).pow(30_000)
 zeros = "0".repeat(15_000)
 """
@@ -43,6 +44,8 @@ CALLS = [
     "Float.pi({bits})", "long.exp({bits})", "long.ln({bits})",
     "long.pow(three, {bits})", "three.pow(long, {bits})", "three.pow(three, {bits})",
     "long.sin({bits})", "long.cos({bits})", "long.tan({bits})",
+    "short_of_one.asin({bits})", "short_of_one.acos({bits})",
+    "long.atan({bits})", "long.atan2(three, {bits})",
 ]
 
 # Without the ballast, the peak might come while the operands are made, and hide the results.

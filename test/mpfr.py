@@ -23,6 +23,7 @@ OPERATIONS = {
     "div": ("div", 2), "rem": ("fmod", 2), "rem_nearest": ("remainder", 2), "sqrt": ("sqrt", 1),
     "mul_add": ("fma", 3), "pi": ("const_pi", 0), "exp": ("exp", 1), "ln": ("log", 1),
     "pow": ("pow", 2), "sin": ("sin", 1), "cos": ("cos", 1), "tan": ("tan", 1),
+    "asin": ("asin", 1), "acos": ("acos", 1), "atan": ("atan", 1), "atan2": ("atan2", 2),
 }
 
 

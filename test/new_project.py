@@ -98,6 +98,8 @@ class NewProject(unittest.TestCase):
             "an infinity has no sine",
             "an infinity has no cosine",
             "an infinity has no tangent",
+            "a number outside -1 to 1 has no arcsine",
+            "a number outside -1 to 1 has no arccosine",
             "expected a decimal number, such as -1.5e30 or inf",
             "the angle is too large: its magnitude has to be below 2^1048576",
         ])
@@ -130,6 +132,10 @@ class NewProject(unittest.TestCase):
             "sin: 0.9092974 rounded_down",
             "cos: -0.41614684 rounded_down",
             "tan: -2.1850398 rounded_up",
+            "asin: 0 exact",
+            "acos: 1.5707964 rounded_up",
+            "atan: 1.1071488 rounded_up",
+            "atan2: 0.27829966 rounded_up",
             "to_decimal: 7.00e0 exact",
             "to_f64: 7 exact",
             "to_int: 7 exact",

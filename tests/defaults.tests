@@ -45,5 +45,9 @@ test "every call whose answer is irrational rounds to nearest by default" {
     expect shown(x.sin(bits)) == shown(x.sin(bits, :nearest_even))
     expect shown(x.cos(bits)) == shown(x.cos(bits, :nearest_even))
     expect shown(x.tan(bits)) == shown(x.tan(bits, :nearest_even))
+    expect shown(x.asin(bits)) == shown(x.asin(bits, :nearest_even))
+    expect shown(x.acos(bits)) == shown(x.acos(bits, :nearest_even))
+    expect shown(x.atan(bits)) == shown(x.atan(bits, :nearest_even))
+    expect shown(x.atan2(x, bits)) == shown(x.atan2(x, bits, :nearest_even))
   }
 }

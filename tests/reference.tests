@@ -61,6 +61,18 @@ pub fn pi() -> Fraction {
   small_atan(power(5, -1)).times(whole(16)).minus(small_atan(power(239, -1)).times(whole(4)))
 }
 
+// The point isn't the origin.
+pub fn atan2(y: Fraction, x: Fraction) -> Fraction {
+  if y.sign() < 0 { return atan2(y.abs(), x).times(whole(-1)) }
+  if x.sign() < 0 { return pi().minus(atan2(y, x.abs())) }
+  if y.compare(x) > 0 { pi().over(whole(2)).minus(atan2(x, y)) } else { small_atan(y.over(x)) }
+}
+
+pub fn sqrt(x: Fraction) -> Fraction {
+  root = x.numerator.mul(x.denominator).shl(2 * places).magnitude.sqrt()
+  cut(Fraction { numerator: root.to_integer(), denominator: x.denominator.shl(places) })
+}
+
 // Expects a call to round this answer rightly in every direction.
 pub fn expect_answer(answer: Fraction, precision: Precision, call: fn(Rounding) -> Rounded<Float>) {
   for rounding in Rounding.all {

@@ -50,3 +50,8 @@ test "powers of zeros, ones and infinities are the processor's" {
     }
   }
 }
+
+test "the angles of points with zeros and infinities are the processor's" {
+  (y, x) = (each(specials), each(specials))
+  expect exactly(y).atan2(exactly(x)).value.to_f64().value.bits() == y.atan2(x).bits()
+}

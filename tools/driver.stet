@@ -57,6 +57,10 @@ fn answer(line: Str) -> Text? {
     "sin" => written(x.sin(bits, rounding))
     "cos" => written(x.cos(bits, rounding))
     "tan" => written(x.tan(bits, rounding))
+    "asin" => written(x.asin(bits, rounding))
+    "acos" => written(x.acos(bits, rounding))
+    "atan" => written(x.atan(bits, rounding))
+    "atan2" => written(x.atan2(operands[1], bits, rounding))
     "to_decimal" => {
       result = x.to_decimal(bits, rounding)
       "{result.value} {result.accuracy}"

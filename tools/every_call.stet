@@ -32,6 +32,10 @@ fn main() {
   show("sin", two.sin())
   show("cos", two.cos())
   show("tan", two.tan())
+  show("asin", zero.asin())
+  show("acos", zero.acos(24))
+  show("atan", two.atan())
+  show("atan2", two.atan2(seven))
 
   show("to_decimal", seven.to_decimal(3))
   show("to_f64", seven.to_f64())

@@ -1,0 +1,94 @@
+import anyfloat { Float, Rounding, exponent_limit }
+import random
+import ../core/intervals { Interval }
+import ../core/inverse_angles
+import ./model { fraction, whole }
+import ./reference { expect_answer, expect_bounds }
+import ./samples { dyadic, float, huge, outcome, random_below, random_precision, shown, tiny }
+
+test "some familiar angles" {
+  expect shown(float(1, -1).asin(53)) == "0.5235987755982989 rounded_up"
+  expect shown(float(-1).acos(53)) == "3.141592653589793 rounded_down"
+  expect shown(float(-1).asin(53)) == "-1.5707963267948966 rounded_up"
+  expect shown(Float.zero(53).acos()) == "1.5707963267948966 rounded_down"
+  expect shown(float(1).atan2(float(-1), 53)) == "2.356194490192345 rounded_down"
+  expect shown(Float.zero(53).neg().atan2(float(-1), 53)) == "-3.141592653589793 rounded_up"
+  expect shown(Float.infinity(53).atan()) == "1.5707963267948966 rounded_down"
+}
+
+test "arcsines, arccosines and their bounds agree with the model, even beside 1" (seed: u64) {
+  var rng = random.new(seed)
+  (precision, bits) = (random_precision(edit rng), rng.between(16, 300))
+  near_one = float(1).sub(random_below(edit rng, -1).abs(), 320).value
+  for x in [random_below(edit rng, 0), near_one, near_one.neg()] {
+    leg = reference.sqrt(whole(1).minus(fraction(x).times(fraction(x))))
+    (arcsine, arccosine) = (reference.atan2(fraction(x), leg), reference.atan2(leg, fraction(x)))
+    expect_answer(arcsine, precision, rounding => x.asin(precision, rounding))
+    expect_answer(arccosine, precision, rounding => x.acos(precision, rounding))
+    expect [x.asin(), x.acos(), x.atan()].all(result => result.value.precision == x.precision)
+
+    expect_bounds(inverse_angles.arcsine(dyadic(x), bits).signed(x.is_negative), arcsine, bits)
+    bounds = inverse_angles.arccosine(x.is_negative, dyadic(x), bits)
+    expect_bounds(bounds.signed(false), arccosine, bits)
+  }
+}
+
+test "the angles of points and their bounds agree with the model" (seed: u64) {
+  var rng = random.new(seed)
+  (precision, bits) = (random_precision(edit rng), rng.between(16, 300))
+  (y, x) = (random_below(edit rng, 8), random_below(edit rng, 8))
+  angle = reference.atan2(fraction(y), fraction(x))
+  expect_answer(angle, precision, rounding => y.atan2(x, precision, rounding))
+  expect y.atan2(x).value.precision == max(y.precision, x.precision)
+
+  arctangent = reference.atan2(fraction(y), whole(1))
+  expect_answer(arctangent, precision, rounding => y.atan(precision, rounding))
+
+  (rise, run) = (Interval.exactly(dyadic(y), bits), Interval.exactly(dyadic(x), bits))
+  bounds = inverse_angles.angle_of(rise, run.signed(x.is_negative), bits)
+  expect_bounds(bounds.signed(y.is_negative), angle, bits)
+}
+
+test "a tiny angle is just above its sine, and just below its tangent" {
+  (t, exponent) = (tiny(), dyadic(tiny()).exponent)
+  expect outcome(t.asin()) == ("1p{exponent}", :rounded_down)
+  expect outcome(t.asin(2, :away_from_zero)) == ("3p{exponent - 1}", :rounded_up)
+  expect outcome(t.atan()) == ("1p{exponent}", :rounded_up)
+  expect outcome(t.atan2(float(1), 53)) == ("1p{exponent}", :rounded_up)
+  expect outcome(float(9).atan2(float(3, -exponent), 2, :toward_zero))
+    == ("1p{exponent + 1}", :rounded_down)
+}
+
+test "angles just beside an axis" {
+  expect shown(huge().atan()) == "1.5707963267948966 rounded_down"
+  expect shown(tiny().acos()) == "1.5707963267948966 rounded_down"
+  expect shown(tiny().atan2(Float.zero(53))) == "1.5707963267948966 rounded_down"
+  expect shown(tiny().atan2(huge().neg())) == "3.141592653589793 rounded_down"
+}
+
+test "an angle underflows" {
+  (smallest, greatest) = (float(1, -exponent_limit), float(1, exponent_limit - 1))
+
+  // The first is just under the tie at half of the smallest value.
+  expect outcome(smallest.atan2(float(2), 53, :nearest_away)) == ("0", :rounded_down)
+  expect outcome(smallest.atan2(float(3, -1))) == ("1p{-exponent_limit}", :rounded_up)
+  expect outcome(smallest.neg().atan2(greatest)) == ("-0", :rounded_up)
+  expect outcome(smallest.atan2(greatest, 53, :toward_positive))
+    == ("1p{-exponent_limit}", :rounded_up)
+}
+
+test "an angle of zero is exact" {
+  (zero, rounding) = (each(Float.zero(8), Float.zero(8).neg()), each(Rounding.all))
+  expect shown(zero.asin(53, rounding)) == "{zero} exact"
+  expect shown(zero.atan(53, rounding)) == "{zero} exact"
+  expect shown(zero.atan2(Float.zero(8), 53, rounding)) == "{zero} exact"
+  expect shown(float(1).acos(53, rounding)) == "0 exact"
+}
+
+test "nothing outside -1 to 1 is a sine or a cosine" {
+  beyond = each(float((1 << 52) + 1, -52), huge(), Float.infinity(8))
+  for x in [beyond, beyond.neg()] {
+    expect x.asin() fails :arcsine_out_of_range
+    expect x.acos() fails :arccosine_out_of_range
+  }
+}
