@@ -1,5 +1,6 @@
 #!/usr/bin/env python3
 """Compares the package with MPFR on random calls, many of them at the ends of the exponent's range.
+Many others have an answer that's all but a float or a tie.
 
 Usage: test/mpfr.py [CALLS [SEED]]. It's skipped on a machine that doesn't have MPFR.
 """
@@ -24,6 +25,11 @@ OPERATIONS = {
     "mul_add": ("fma", 3), "pi": ("const_pi", 0), "exp": ("exp", 1), "ln": ("log", 1),
     "pow": ("pow", 2), "sin": ("sin", 1), "cos": ("cos", 1), "tan": ("tan", 1),
     "asin": ("asin", 1), "acos": ("acos", 1), "atan": ("atan", 1), "atan2": ("atan2", 2),
+}
+
+INVERSES = {
+    "exp": "log", "ln": "exp", "sin": "asin", "cos": "acos", "tan": "atan",
+    "asin": "sin", "acos": "cos", "atan": "tan",
 }
 
 
@@ -79,6 +85,36 @@ def random_operand(has_specials=True):
     return x
 
 
+def apply(name, precision, *operands):
+    result = Number(precision)
+    getattr(mpfr, "mpfr_" + name)(byref(result), *map(byref, operands), random.choice([2, 3]))
+    return result
+
+
+def whole(number):
+    x = Number(max(1, number.bit_length()))
+    x.read(str(number), 10, 0)
+    return x
+
+
+def hard_operands(operation, precision):
+    """Returns operands whose answer is a float or a tie, or hundreds of bits nearer one than usual."""
+    answer = apply("set", precision + 1, random_operand(has_specials=False))
+    bits = precision + random.randint(1, 1500)
+    if operation == "pow" and random.random() < 0.5:
+        halvings, root = random.randint(0, 3), whole(random.getrandbits(precision // 3 + 2))
+        base = apply("pow", 8 * root.precision, root, whole(1 << halvings))
+        return [base, apply("div", 4, whole(random.randint(-5, 9)), whole(1 << halvings))]
+    if operation == "pow":
+        base = apply("abs", random_precision(), random_operand(has_specials=False))
+        return [base, apply("div", bits, *(apply("log", bits, x) for x in (answer, base)))]
+    if operation in ("asin", "acos", "atan", "atan2") and answer.exponent > 2:
+        answer.exponent = 1
+    if operation == "atan2":
+        return [apply("sin", bits, answer), apply("cos", bits, answer)]
+    return [apply(INVERSES[operation], bits, answer)]
+
+
 def random_call():
     """Returns a line for the driver, and MPFR's answer to it."""
     operation = random.choice([*OPERATIONS, "parse", "to_decimal", "to_f64"])
@@ -105,6 +141,9 @@ def random_call():
         return f"{start} {x}/{x.precision}", f"{bits} {note(order)}"
     name, count = OPERATIONS[operation]
     operands = [random_operand() for _ in range(count)]
+    if operation in (*INVERSES, "pow", "atan2") and random.random() < 0.4:
+        hard = hard_operands(operation, result.precision)
+        operands = operands if any(mpfr.mpfr_nan_p(byref(x)) for x in hard) else hard
     line = start + "".join(f" {x}/{x.precision}" for x in operands)
 
     # MPFR gives a zero or an infinity a very low exponent.
@@ -114,7 +153,7 @@ def random_call():
     return line, "undefined" if mpfr.mpfr_nan_p(byref(result)) else f"{result} {note(order)}"
 
 
-def main(count=30_000, seed=1):
+def main(count=60_000, seed=1):
     random.seed(seed)
     calls = [random_call() for _ in range(count)]
     subprocess.run(["stet", "build", "tools/driver.stet", "-o", "tmp/driver"], check=True)
