@@ -21,6 +21,7 @@ fn round_enclosed(
       return round_once(bounds.is_negative, answer, precision, rounding)
     }
 
-    bits += bits / 2
+    // An operand that's one step from a short number often needs twice the precision.
+    bits *= 2
   }
 }
