@@ -42,7 +42,7 @@ pub fn Series.sum(self, x: Interval) -> Interval {
     // The later a term is, the fewer of its bits matter.
     bits = x.bits - (k - 1) * bits_per_term + 8
     (numerator, denominator) = @ratio(k)
-    later = step.with_bits(bits).times(rest).times(whole(numerator)).over(whole(denominator))
+    later = (copy step).with_bits(bits).times(rest).times(whole(numerator)).over(whole(denominator))
     rest = if @alternates { whole(1).distance_to(later) } else { whole(1).plus(later) }
   }
 
