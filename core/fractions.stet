@@ -39,3 +39,6 @@ pub spec fn Fraction.times(self, other: Fraction) -> Fraction {
 pub spec fn Fraction.over(self, divisor: Fraction) -> Fraction {
   @times(Fraction { numerator: divisor.denominator, denominator: divisor.numerator })
 }
+
+// The number of a series' last term. Unlike an Int, it has no limit.
+pub spec data LastTerm { number: Int }

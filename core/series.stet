@@ -1,6 +1,11 @@
 // The Taylor series of small arguments.
 
+part proofs/series
+
 import big { Nat }
+import ./dyadic { Dyadic }
+import ./fractions { Fraction, LastTerm }
+import ./grains { two_to }
 import ./intervals { Interval, whole }
 
 // The first term is x if the series is odd, and otherwise 1. Each later one is the one before times
@@ -10,6 +15,29 @@ pub table Series        | is_odd: Bool | alternates: Bool {
   sine                  | true         | true
   arctangent            | true         | true
   hyperbolic_arctangent | true         | false
+}
+
+// The kth term after the first, divided by the one before it.
+pub spec fn Series.factor(self, x: Fraction, k: Int) -> Fraction {
+  match self {
+    :exponential => x.times(Fraction { numerator: 1, denominator: k })
+    :sine => x.times(x).times(Fraction { numerator: -1, denominator: 2 * k * (2 * k + 1) })
+    :arctangent => x.times(x).times(Fraction { numerator: 1 - 2 * k, denominator: 2 * k + 1 })
+    :hyperbolic_arctangent =>
+      x.times(x).times(Fraction { numerator: 2 * k - 1, denominator: 2 * k + 1 })
+  }
+}
+
+// The sum from the term before the kth up to the last, as a multiple of that term.
+pub spec fn Series.rest(self, x: Fraction, k: Int, last: Int) -> Fraction {
+  decreases last + 1 - k
+
+  one = Fraction { numerator: 1 }
+  if k > last { one } else { one.plus(@factor(x, k).times(@rest(x, k + 1, last))) }
+}
+
+pub spec fn Series.partial_sum(self, x: Fraction, last: Int) -> Fraction {
+  if self is :exponential { @rest(x, 1, last) } else { x.times(@rest(x, 1, last)) }
 }
 
 // The numerator and the denominator, for the kth term after the first. It's never above 1.
@@ -29,6 +57,11 @@ pub fn depth(bits: Size) -> Int { bits.isqrt() / 4 + 2 }
 pub fn Series.sum(self, x: Interval) -> Interval {
   require x.top() < 0
 
+  // Every long enough partial sum is within the bounds, and so their limit is too.
+  claim every value: Fraction, last: LastTerm {
+    if x.holds(value) and last.number >= x.bits { result.holds(@partial_sum(value, last.number)) }
+  }
+
   // An x below the last bit only has to count as tiny, and its square might not fit an exponent.
   small = if x.top() < -x.bits { x.at(-x.bits) } else { x }
   step = if @is_odd { small.squared() } else { small }
@@ -38,12 +71,35 @@ pub fn Series.sum(self, x: Interval) -> Interval {
   // one before, so it's from 0 to 2 wherever we begin. Beginning too soon would only widen the
   // bounds.
   var rest = Interval { low: Nat.zero(), high: Nat.from_u64(2), exponent: 0, bits: 1 }
-  for k in reverse 1..x.bits.ceil_div(bits_per_term) + 1 {
+  count = x.bits.ceil_div(bits_per_term)
+  prove every value: Fraction, last: LastTerm {
+    if x.holds(value) { rest.holds(@rest(value, count + 1, last.number)) }
+  } by {
+    top_is_low(x, value)
+    @rest_is_up_to_two(value, count + 1, last.number)
+    intervals.whole_bounds_hold(rest, @rest(value, count + 1, last.number))
+  }
+
+  prove every value: Fraction {
+    if x.holds(value) { step.holds(@step(value)) }
+  }
+
+  for k in reverse 1..count + 1 {
+    invariant every value: Fraction, last: LastTerm {
+      if x.holds(value) and last.number >= x.bits { rest.holds(@rest(value, k, last.number)) }
+    }
+
     // The later a term is, the fewer of its bits matter.
     bits = x.bits - (k - 1) * bits_per_term + 8
     (numerator, denominator) = @ratio(k)
     later = (copy step).with_bits(bits).times(rest).times(whole(numerator)).over(whole(denominator))
     rest = if @alternates { whole(1).distance_to(later) } else { whole(1).plus(later) }
+    prove every value: Fraction, last: LastTerm {
+      if x.holds(value) and last.number >= x.bits { rest.holds(@rest(value, k, last.number)) }
+    } by {
+      top_is_low(x, value)
+      @pass_extends(value, k, last.number, numerator, denominator)
+    }
   }
 
   if @is_odd { x.times(rest) } else { rest }

@@ -10,6 +10,12 @@ proof fn cover_holds(outer: Interval, inner: Interval, x: Fraction) {
   claim if inner.holds(x) { outer.holds(x) }
 }
 
+pub proof fn whole_bounds_hold(bounds: Interval, x: Fraction) {
+  require bounds.exponent == 0, x.denominator > 0
+  require bounds.low.value() * x.denominator <= x.numerator <= bounds.high.value() * x.denominator
+  claim bounds.holds(x)
+}
+
 // A number that's below the divisor is cut to the same bounds by any larger one.
 proof fn cut_is_outward(n: Int, divisor: Int, step: Int, unit: Int) {
   require n >= 0, 0 < divisor <= step, divisor == step or n < divisor, unit > 0
