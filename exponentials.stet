@@ -9,11 +9,25 @@ pub fn Float.exp(
   precision: Precision? = none,
   rounding: Rounding = :nearest_even,
 ) -> Rounded<Float> {
-  wanted = precision else @precision
-  :finite(x) = @magnitude else return zero_or_infinity(false, not @is_negative, wanted)
-  if x.is_zero() { return exact_one(false, wanted) }
+  spec wanted = precision else @precision
 
-  round_enclosed(wanted, rounding, bits => {
+  claim if @is_zero() {
+    is_exactly(result, false, two_to(0), wanted)
+  } else if not @is_infinite() {
+    any growth.exponential returned bounds {
+      is_rounded_within(result, false, bounds, wanted, rounding)
+    }
+  } else if @is_negative {
+    is_exactly(result, false, 0, wanted)
+  } else {
+    is_exact_infinity(result, false, wanted)
+  }
+
+  result_bits = precision else @precision
+  :finite(x) = @magnitude else return zero_or_infinity(false, not @is_negative, result_bits)
+  if x.is_zero() { return exact_one(false, result_bits) }
+
+  round_enclosed(result_bits, rounding, bits => {
     growth.exponential(Interval.exactly(x, bits).signed(@is_negative), bits).signed(false)
   })
 }
@@ -24,13 +38,29 @@ pub fn Float.ln(
   precision: Precision? = none,
   rounding: Rounding = :nearest_even,
 ) -> Rounded<Float> fails Undefined {
+  spec wanted = precision else @precision
+
+  claim if @is_zero() {
+    succeeds and is_exact_infinity(result, true, wanted)
+  } else if @is_negative {
+    fails :logarithm_of_negative
+  } else if @unsigned() == two_to(0) {
+    succeeds and is_exactly(result, false, 0, wanted)
+  } else if not @is_infinite() {
+    succeeds and any growth.logarithm returned bounds {
+      is_rounded_within(result, bounds.is_negative, bounds.magnitude, wanted, rounding)
+    }
+  } else {
+    succeeds and is_exact_infinity(result, false, wanted)
+  }
+
   if @is_negative and not @is_zero() { fail :logarithm_of_negative }
 
-  wanted = precision else @precision
-  :finite(x) = @magnitude else return exact_infinity(false, wanted)
-  if x.is_zero() { return exact_infinity(true, wanted) }
-  if @magnitude.versus_one() == 0 { return exact_zero(false, wanted) }
-  round_enclosed(wanted, rounding, bits => growth.logarithm(x, bits))
+  result_bits = precision else @precision
+  :finite(x) = @magnitude else return exact_infinity(false, result_bits)
+  if x.is_zero() { return exact_infinity(true, result_bits) }
+  if @magnitude.versus_one() == 0 { return exact_zero(false, result_bits) }
+  round_enclosed(result_bits, rounding, bits => growth.logarithm(x, bits))
 }
 
 // Returns this value to a power, which has to be whole if this is a finite negative number.
@@ -46,23 +76,23 @@ pub fn Float.pow(
     fail :fractional_power_of_negative
   }
 
-  wanted = precision else max(@precision, power.precision)
+  result_bits = precision else max(@precision, power.precision)
   is_negative = @is_negative and parity == :odd
   versus_one = @magnitude.versus_one()
-  if power.is_zero() or versus_one == 0 { return exact_one(is_negative, wanted) }
+  if power.is_zero() or versus_one == 0 { return exact_one(is_negative, result_bits) }
 
   if @magnitude is :finite(x) and not x.is_zero() and power.magnitude is :finite(y) {
     // A tie has one more bit than the precision.
-    if powers.exact_power(x, y, power.is_negative, wanted + 1) is some(kept) {
-      return round_once(is_negative, Truncated { kept }, wanted, rounding)
+    if powers.exact_power(x, y, power.is_negative, result_bits + 1) is some(kept) {
+      return round_once(is_negative, Truncated { kept }, result_bits, rounding)
     }
 
-    return round_enclosed(wanted, rounding, bits => {
+    return round_enclosed(result_bits, rounding, bits => {
       growth.power(x, y, power.is_negative, bits).signed(is_negative)
     })
   }
 
-  zero_or_infinity(is_negative, (versus_one > 0) != power.is_negative, wanted)
+  zero_or_infinity(is_negative, (versus_one > 0) != power.is_negative, result_bits)
 }
 
 type Parity = even | odd | fractional
@@ -92,5 +122,8 @@ fn zero_or_infinity(is_negative: Bool, is_infinite: Bool, precision: Precision) 
 }
 
 fn exact_one(is_negative: Bool, precision: Precision) -> Rounded<Float> {
-  round_once(is_negative, Truncated { kept: Dyadic.one() }, precision, :nearest_even)
+  Rounded {
+    value: Float { precision, is_negative, magnitude: :finite(Dyadic.one()) },
+    accuracy: :exact,
+  }
 }

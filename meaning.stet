@@ -77,6 +77,37 @@ spec fn is_rounded_whole(
   is_rounded(rounded, is_negative, Truth { grains: max(answer, -answer) }, precision, rounding)
 }
 
+// Whether a result is the rounding of whichever number between the bounds is the true answer.
+spec fn is_rounded_within(
+  rounded: Rounded<Float>,
+  is_negative: Bool,
+  bounds: Interval,
+  precision: Int,
+  rounding: Rounding,
+) -> Bool {
+  opaque
+
+  rounded.value.precision == precision
+    and rounded.value.is_negative == is_negative
+    and every truth: Truth {
+      if bounds.surrounds(truth) { is_rounded(rounded, is_negative, truth, precision, rounding) }
+    }
+}
+
+// Whether a result is finite, has that sign, magnitude and precision, and is noted as exact.
+spec fn is_exactly(
+  rounded: Rounded<Float>,
+  is_negative: Bool,
+  grains: Int,
+  precision: Int,
+) -> Bool {
+  not rounded.value.is_infinite()
+    and rounded.value.unsigned() == grains
+    and rounded.value.is_negative == is_negative
+    and rounded.value.precision == precision
+    and rounded.accuracy == :exact
+}
+
 // Whether a result is the infinity with that sign and precision, and is noted as exact.
 spec fn is_exact_infinity(rounded: Rounded<Float>, is_negative: Bool, precision: Int) -> Bool {
   rounded.value.is_infinite()

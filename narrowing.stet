@@ -16,12 +16,20 @@ fn round_enclosed(
 ) -> Rounded<Float> {
   var bits = precision + spare_bits
   loop {
-    bounds = enclose(bits)
-    if bounds.magnitude.leading_bits(precision) is some(answer) {
-      return round_once(bounds.is_negative, answer, precision, rounding)
-    }
+    if round_within(enclose(bits), precision, rounding) is some(rounded) { return rounded }
 
     // An operand that's one step from a short number often needs twice the precision.
     bits *= 2
   }
+}
+
+// Returns none if the bounds are too far apart to settle the result.
+fn round_within(bounds: Signed, precision: Precision, rounding: Rounding) -> Rounded<Float>? {
+  claim if result is some(rounded) {
+    is_rounded_within(rounded, bounds.is_negative, bounds.magnitude, precision, rounding)
+  }
+
+  answer = try bounds.magnitude.leading_bits(precision)
+  prove answer.leads(Truth { grains: answer.kept.value(), has_fraction: true })
+  round_once(bounds.is_negative, answer, precision, rounding)
 }

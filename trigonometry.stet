@@ -17,6 +17,10 @@ pub AngleTooLarge is Shown {
 
 // Returns pi.
 pub fn Float.pi(precision: Precision, rounding: Rounding = :nearest_even) -> Rounded<Float> {
+  claim any pi returned bounds {
+    is_rounded_within(result, false, bounds, precision, rounding)
+  }
+
   round_enclosed(precision, rounding, bits => pi(bits).signed(false))
 }
 
@@ -26,12 +30,33 @@ pub fn Float.sin(
   precision: Precision? = none,
   rounding: Rounding = :nearest_even,
 ) -> Rounded<Float> fails Undefined | AngleTooLarge {
+  spec wanted = precision else @precision
+
+  claim if @is_infinite() {
+    fails Undefined.sine_of_infinity
+  } else if @unsigned() >= two_to(1048576) {
+    fails AngleTooLarge {}
+  } else if @is_zero() {
+    succeeds and is_exactly(result, @is_negative, 0, wanted)
+  } else {
+    succeeds and any angles.sine returned bounds {
+      is_rounded_within(
+        result,
+        bounds.is_negative != @is_negative,
+        bounds.magnitude,
+        wanted,
+        rounding,
+      )
+    }
+  }
+
   :finite(angle) = @magnitude else fail Undefined.sine_of_infinity
+  proof angle.is_below_top(angle_limit)
   if angle.top() > angle_limit { fail AngleTooLarge {} }
 
-  wanted = precision else @precision
-  if angle.is_zero() { return exact_zero(@is_negative, wanted) }
-  round_enclosed(wanted, rounding, bits => angles.sine(angle, bits).negated_if(@is_negative))
+  result_bits = precision else @precision
+  if angle.is_zero() { return exact_zero(@is_negative, result_bits) }
+  round_enclosed(result_bits, rounding, bits => angles.sine(angle, bits).negated_if(@is_negative))
 }
 
 // Returns the cosine.
@@ -40,12 +65,27 @@ pub fn Float.cos(
   precision: Precision? = none,
   rounding: Rounding = :nearest_even,
 ) -> Rounded<Float> fails Undefined | AngleTooLarge {
+  spec wanted = precision else @precision
+
+  claim if @is_infinite() {
+    fails Undefined.cosine_of_infinity
+  } else if @unsigned() >= two_to(1048576) {
+    fails AngleTooLarge {}
+  } else if @is_zero() {
+    succeeds and is_exactly(result, false, two_to(0), wanted)
+  } else {
+    succeeds and any angles.cosine returned bounds {
+      is_rounded_within(result, bounds.is_negative, bounds.magnitude, wanted, rounding)
+    }
+  }
+
   :finite(angle) = @magnitude else fail Undefined.cosine_of_infinity
+  proof angle.is_below_top(angle_limit)
   if angle.top() > angle_limit { fail AngleTooLarge {} }
 
-  wanted = precision else @precision
-  if angle.is_zero() { return exact_one(false, wanted) }
-  round_enclosed(wanted, rounding, bits => angles.cosine(angle, bits))
+  result_bits = precision else @precision
+  if angle.is_zero() { return exact_one(false, result_bits) }
+  round_enclosed(result_bits, rounding, bits => angles.cosine(angle, bits))
 }
 
 // Returns the tangent.
@@ -54,12 +94,37 @@ pub fn Float.tan(
   precision: Precision? = none,
   rounding: Rounding = :nearest_even,
 ) -> Rounded<Float> fails Undefined | AngleTooLarge {
+  spec wanted = precision else @precision
+
+  claim if @is_infinite() {
+    fails Undefined.tangent_of_infinity
+  } else if @unsigned() >= two_to(1048576) {
+    fails AngleTooLarge {}
+  } else if @is_zero() {
+    succeeds and is_exactly(result, @is_negative, 0, wanted)
+  } else {
+    succeeds and any angles.tangent returned bounds {
+      is_rounded_within(
+        result,
+        bounds.is_negative != @is_negative,
+        bounds.magnitude,
+        wanted,
+        rounding,
+      )
+    }
+  }
+
   :finite(angle) = @magnitude else fail Undefined.tangent_of_infinity
+  proof angle.is_below_top(angle_limit)
   if angle.top() > angle_limit { fail AngleTooLarge {} }
 
-  wanted = precision else @precision
-  if angle.is_zero() { return exact_zero(@is_negative, wanted) }
-  round_enclosed(wanted, rounding, bits => angles.tangent(angle, bits).negated_if(@is_negative))
+  result_bits = precision else @precision
+  if angle.is_zero() { return exact_zero(@is_negative, result_bits) }
+  round_enclosed(
+    result_bits,
+    rounding,
+    bits => angles.tangent(angle, bits).negated_if(@is_negative),
+  )
 }
 
 // Returns the angle from -pi/2 to pi/2 whose sine is this value.
@@ -68,12 +133,28 @@ pub fn Float.asin(
   precision: Precision? = none,
   rounding: Rounding = :nearest_even,
 ) -> Rounded<Float> fails Undefined {
+  spec wanted = precision else @precision
+
+  claim if @is_infinite() or @unsigned() > two_to(0) {
+    fails :arcsine_out_of_range
+  } else if @is_zero() {
+    succeeds and is_exactly(result, @is_negative, 0, wanted)
+  } else {
+    succeeds and any inverse_angles.arcsine returned bounds {
+      is_rounded_within(result, @is_negative, bounds, wanted, rounding)
+    }
+  }
+
   :finite(sine) = @magnitude else fail :arcsine_out_of_range
   if @magnitude.versus_one() > 0 { fail :arcsine_out_of_range }
 
-  wanted = precision else @precision
-  if sine.is_zero() { return exact_zero(@is_negative, wanted) }
-  round_enclosed(wanted, rounding, bits => inverse_angles.arcsine(sine, bits).signed(@is_negative))
+  result_bits = precision else @precision
+  if sine.is_zero() { return exact_zero(@is_negative, result_bits) }
+  round_enclosed(
+    result_bits,
+    rounding,
+    bits => inverse_angles.arcsine(sine, bits).signed(@is_negative),
+  )
 }
 
 // Returns the angle from 0 to pi whose cosine is this value.
@@ -82,13 +163,25 @@ pub fn Float.acos(
   precision: Precision? = none,
   rounding: Rounding = :nearest_even,
 ) -> Rounded<Float> fails Undefined {
+  spec wanted = precision else @precision
+
+  claim if @is_infinite() or @unsigned() > two_to(0) {
+    fails :arccosine_out_of_range
+  } else if @value() == two_to(0) {
+    succeeds and is_exactly(result, false, 0, wanted)
+  } else {
+    succeeds and any inverse_angles.arccosine returned bounds {
+      is_rounded_within(result, false, bounds, wanted, rounding)
+    }
+  }
+
   :finite(cosine) = @magnitude else fail :arccosine_out_of_range
   versus_one = @magnitude.versus_one()
   if versus_one > 0 { fail :arccosine_out_of_range }
 
-  wanted = precision else @precision
-  if versus_one == 0 and not @is_negative { return exact_zero(false, wanted) }
-  round_enclosed(wanted, rounding, bits => {
+  result_bits = precision else @precision
+  if versus_one == 0 and not @is_negative { return exact_zero(false, result_bits) }
+  round_enclosed(result_bits, rounding, bits => {
     inverse_angles.arccosine(@is_negative, cosine, bits).signed(false)
   })
 }
@@ -99,6 +192,16 @@ pub fn Float.atan(
   precision: Precision? = none,
   rounding: Rounding = :nearest_even,
 ) -> Rounded<Float> {
+  spec wanted = precision else @precision
+
+  claim if @is_zero() {
+    is_exactly(result, @is_negative, 0, wanted)
+  } else {
+    any inverse_angles.angle_of returned bounds {
+      is_rounded_within(result, @is_negative, bounds, wanted, rounding)
+    }
+  }
+
   @atan2(exact_one(false, 1).value, precision, rounding)
 }
 
@@ -110,11 +213,21 @@ pub fn Float.atan2(
   precision: Precision? = none,
   rounding: Rounding = :nearest_even,
 ) -> Rounded<Float> {
-  wanted = precision else max(@precision, x.precision)
-  (rise, run) = finite_direction(@magnitude, x.magnitude)
-  if rise.is_zero() and not x.is_negative { return exact_zero(@is_negative, wanted) }
+  spec wanted = precision else max(@precision, x.precision)
 
-  round_enclosed(wanted, rounding, bits => {
+  claim if not x.is_negative and (@is_zero() or (x.is_infinite() and not @is_infinite())) {
+    is_exactly(result, @is_negative, 0, wanted)
+  } else {
+    any inverse_angles.angle_of returned bounds {
+      is_rounded_within(result, @is_negative, bounds, wanted, rounding)
+    }
+  }
+
+  result_bits = precision else max(@precision, x.precision)
+  (rise, run) = finite_direction(@magnitude, x.magnitude)
+  if rise.is_zero() and not x.is_negative { return exact_zero(@is_negative, result_bits) }
+
+  round_enclosed(result_bits, rounding, bits => {
     across = Interval.exactly(run, bits).signed(x.is_negative)
     inverse_angles.angle_of(Interval.exactly(rise, bits), across, bits).signed(@is_negative)
   })

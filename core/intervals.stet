@@ -37,6 +37,11 @@ pub spec fn Interval.holds(self, x: Fraction) -> Bool {
   x.denominator > 0 and of_grains(@lower()).is_at_most(x) and x.is_at_most(of_grains(@upper()))
 }
 
+// Whether a true answer is between the bounds, and isn't either of them.
+pub spec fn Interval.surrounds(self, truth: Truth) -> Bool {
+  truth.versus(@lower()) > 0 and truth.versus(@upper()) < 0
+}
+
 pub fn Interval.exactly(number: Dyadic, bits: Size) -> Interval {
   claim result.holds(of_grains(number.value()))
 
@@ -77,6 +82,7 @@ pub fn Interval.is_known_to(self, bits: Size) -> Bool {
 // Rounds the bounds outward to multiples of 2^place.
 pub fn Interval.at(self, place: Exponent) -> Interval {
   claim result.exponent == place and result.covers(self)
+  claim @lower() < result.lower() + two_to(place)
   claim every x: Fraction {
     if @holds(x) { result.holds(x) }
   } by {
@@ -237,9 +243,20 @@ pub fn Interval.square_root(self) -> Interval {
 // Leaving the bounds out settles an answer that's just beside a float, such as the cosine of a tiny
 // angle. Its upper bound would be exactly 1 for more bits than we could ever work out.
 pub fn Interval.leading_bits(self, bits: Size) -> Truncated? {
+  claim if result is some(answer) {
+    answer.has_more and answer.kept.width() > bits and every truth: Truth {
+      if @surrounds(truth) { answer.leads(truth) }
+    }
+  }
+
   if @low.is_zero() { return none }
   cut = @at(@exponent + @low.bit_length() - bits - 1)
   if cut.high.compare(plus_one(cut.low)) > 0 { return none }
+  proof {
+    mul_monotonic(cut.high.value(), cut.low.value() + 1, two_to(cut.exponent))
+    cut_is_long(self, cut, bits)
+  }
+
   Truncated { kept: Dyadic { mantissa: cut.low, exponent: cut.exponent }, has_more: true }
 }
 

@@ -19,8 +19,21 @@ pub proof fn whole_bounds_hold(bounds: Interval, x: Fraction) {
 // A number that's below the divisor is cut to the same bounds by any larger one.
 proof fn cut_is_outward(n: Int, divisor: Int, step: Int, unit: Int) {
   require n >= 0, 0 < divisor <= step, divisor == step or n < divisor, unit > 0
-  claim n / divisor * (step * unit) <= n * unit
+  claim n / divisor * (step * unit) <= n * unit < (n / divisor + 1) * (step * unit)
   claim n * unit <= (n / divisor + Int(n % divisor != 0)) * (step * unit)
+}
+
+proof fn cut_is_long(whole: Interval, cut: Interval, bits: Int) {
+  spec top = whole.exponent + big.bit_size(whole.low.value())
+
+  require bits >= 0, whole.low.value() > 0, cut.exponent == top - bits - 1
+  require whole.lower() < cut.lower() + two_to(cut.exponent)
+
+  claim big.bit_size(cut.low.value()) > bits
+
+  Dyadic { mantissa: whole.low, exponent: whole.exponent }.is_below_top(top - 1)
+  grains.two_to_splits(top - 1, cut.exponent)
+  grains.size_decides(cut.low.value(), bits)
 }
 
 proof fn excess_scales(a: Int, b: Int, unit: Int) {
