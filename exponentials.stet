@@ -71,6 +71,29 @@ pub fn Float.pow(
   precision: Precision? = none,
   rounding: Rounding = :nearest_even,
 ) -> Rounded<Float> fails Undefined {
+  spec wanted = precision else max(@precision, power.precision)
+  spec is_odd = not power.is_infinite() and power.unsigned() % two_to(1) == two_to(0)
+  spec has_sign = @is_negative and is_odd
+
+  claim if are_finite(self, power) and @value() < 0 and power.unsigned() % two_to(0) != 0 {
+    fails :fractional_power_of_negative
+  } else if power.is_zero() or @unsigned() == two_to(0) {
+    succeeds and is_exactly(result, has_sign, two_to(0), wanted)
+  } else if are_finite(self, power) and not @is_zero() {
+    succeeds
+      and (any powers.exact_power returned some(answer) {
+        powers.is_power(answer.value(), @unsigned(), power.unsigned(), power.is_negative)
+          and is_rounded(result, has_sign, Truth { grains: answer.value() }, wanted, rounding)
+      }
+        or any growth.power returned bounds {
+          is_rounded_within(result, has_sign, bounds, wanted, rounding)
+        })
+  } else if (@is_infinite() or @unsigned() > two_to(0)) != power.is_negative {
+    succeeds and is_exact_infinity(result, has_sign, wanted)
+  } else {
+    succeeds and is_exactly(result, has_sign, 0, wanted)
+  }
+
   parity = power.magnitude.parity()
   if @is_negative and not @is_zero() and not @is_infinite() and parity == :fractional {
     fail :fractional_power_of_negative
@@ -99,8 +122,12 @@ type Parity = even | odd | fractional
 
 // As a power, an infinity acts like an even number.
 fn Magnitude.parity(self) -> Parity {
+  claim (result == :fractional) == (@value() % two_to(0) != 0)
+  claim (result == :odd) == (@value() % two_to(1) == two_to(0))
+
   :finite(number) = self else return :even
   lowest_place = number.reduced().exponent
+  proof lowest_bit_decides(number.reduced())
   if number.is_zero() or lowest_place > 0 {
     :even
   } else if lowest_place == 0 {

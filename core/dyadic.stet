@@ -69,7 +69,10 @@ pub fn Dyadic.is_power_of_two(self) -> Bool {
 
 // The same number with an odd mantissa, unless it's zero.
 pub fn Dyadic.reduced(self) -> Dyadic {
+  claim result.value() == @value() and (@value() == 0 or result.mantissa.value() % 2 == 1)
+
   zeros = mantissas.trailing_zeros(@mantissa) else return Dyadic.zero()
+  proof if @exponent + zeros < 1 << 62 { grains.two_to_splits(@exponent + zeros, @exponent) }
   Dyadic { mantissa: @mantissa.shr(zeros), exponent: @exponent + zeros }
 }
 

@@ -1,22 +1,59 @@
 // The powers that may be exact or a tie, which no bounds could settle.
 
+part proofs/powers
+
+import big { power }
 import ./dyadic { Dyadic }
+import ./grains { two_to }
 import ./roots { whole_root }
 
 // This is twice as far out as any float.
 const far_exponent = 1 << 61
+
+// Whether the answer is exactly base^exponent, or base^-exponent. All three are in grains, so this
+// is that equation raised to the number of grains in 1, and cleared of fractions.
+pub spec fn is_power(answer: Int, base: Int, exponent: Int, is_inverse: Bool) -> Bool {
+  opaque
+
+  one = two_to(0)
+  if is_inverse {
+    power(answer, one) * power(base, exponent) == power(one, exponent) * power(one, one)
+  } else {
+    power(answer, one) * power(one, exponent) == power(base, exponent) * power(one, one)
+  }
+}
 
 // Returns base^exponent, or base^-exponent if `is_inverse`. It returns none only for an answer that
 // needs more than `bits` bits, or is far outside the range.
 //
 // The base isn't 0 or 1, and the exponent isn't 0.
 pub fn exact_power(base: Dyadic, exponent: Dyadic, is_inverse: Bool, bits: Size) -> Dyadic? {
+  claim if result is some(answer) {
+    is_power(answer.value(), base.value(), exponent.value(), is_inverse)
+  }
+
   // An odd power of an irrational root is irrational too. Each pass halves the root's exponent and
   // the length of its mantissa, so there are few, however tiny the power is.
   var root = base.reduced(), count = exponent.reduced()
   while count.exponent < 0 {
+    invariant every answer: Dyadic {
+      if is_power(answer.value(), root.value(), count.value(), is_inverse) {
+        is_power(answer.value(), base.value(), exponent.value(), is_inverse)
+      }
+    }
+
+    spec square = root.value()
+    spec halved = count.value()
     root = try exact_root(root)
     count.exponent += 1
+    proof grains.two_to_doubles(count.exponent)
+    prove every answer: Dyadic {
+      if is_power(answer.value(), root.value(), count.value(), is_inverse) {
+        is_power(answer.value(), square, halved, is_inverse)
+      }
+    } by {
+      root_keeps_power(answer.value(), root.value(), square, halved, is_inverse)
+    }
   }
 
   if count.top() > 62 { return none }
@@ -25,6 +62,10 @@ pub fn exact_power(base: Dyadic, exponent: Dyadic, is_inverse: Bool, bits: Size)
 
 // The mantissa is odd.
 fn exact_root(square: Dyadic) -> Dyadic? {
+  claim if result is some(root) { root.value() * root.value() == square.value() * two_to(0) } by {
+    grains.places_add(square.exponent / 2, square.exponent / 2)
+  }
+
   if square.exponent % 2 != 0 { return none }
   (mantissa, has_more) = whole_root(square.mantissa)
   if has_more { none } else { Dyadic { mantissa, exponent: square.exponent / 2 } }
@@ -32,6 +73,15 @@ fn exact_root(square: Dyadic) -> Dyadic? {
 
 // The mantissa is odd, so none of its power's bits is a trailing zero.
 fn whole_power(base: Dyadic, count: Int, is_inverse: Bool, bits: Size) -> Dyadic? {
+  require count >= 0
+  claim if result is some(answer) {
+    is_power(answer.value(), base.value(), count * two_to(0), is_inverse)
+  } by {
+    power_of_one(count)
+    grains.size_decides(base.mantissa.value(), 1)
+    if result is some(answer) { parts_give_power(answer, base, count, is_inverse) }
+  }
+
   exponent = try base.exponent.checked_mul(count)
   if not -far_exponent <= exponent <= far_exponent { return none }
 

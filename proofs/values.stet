@@ -160,3 +160,32 @@ internal proof fn last_tie_overflows(
     grains.two_to_doubles(place)
   }
 }
+
+// The place of a number's lowest one tells whether it's whole, and whether it's odd.
+proof fn lowest_bit_decides(number: Dyadic) {
+  spec is_zero = number.value() == 0
+
+  require is_zero or number.mantissa.value() % 2 == 1
+
+  claim (number.value() % two_to(0) == 0) == (is_zero or number.exponent >= 0)
+  claim (number.value() % two_to(1) == two_to(0)) == (not is_zero and number.exponent == 0)
+
+  grains.two_to_doubles(1)
+  grains.split_at_half(number.value(), two_to(0))
+  if is_zero { return }
+  if number.exponent > 0 {
+    number.is_multiple_of(1)
+  } else if number.exponent < 0 {
+    grains.two_to_splits(0, number.exponent)
+    odd_is_no_multiple(
+      number.mantissa.value(),
+      big.power(2, -number.exponent - 1),
+      two_to(number.exponent),
+    )
+  }
+}
+
+proof fn odd_is_no_multiple(odd: Int, half: Int, unit: Int) {
+  require odd % 2 == 1, half > 0, unit > 0
+  claim odd * unit % (2 * half * unit) != 0
+}
