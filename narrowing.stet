@@ -30,6 +30,5 @@ fn round_within(bounds: Signed, precision: Precision, rounding: Rounding) -> Rou
   }
 
   answer = try bounds.magnitude.leading_bits(precision)
-  prove answer.leads(Truth { grains: answer.kept.value(), has_fraction: true })
   round_once(bounds.is_negative, answer, precision, rounding)
 }

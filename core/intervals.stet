@@ -116,8 +116,6 @@ pub fn Interval.with_bits(take self, bits: Size) -> Interval {
   claim result.covers(old self)
   claim every x: Fraction {
     if (old self).holds(x) { result.holds(x) }
-  } by {
-    cover_holds(result, old self, x)
   }
 
   if @high.bit_length() <= bits { return Interval { ..self, bits } }
@@ -228,6 +226,8 @@ pub fn Interval.square_root(self) -> Interval {
   (root, has_more) = whole_root(square.high)
   high = if has_more { plus_one(root) } else { root }
   low = whole_root(square.low).0
+
+  // Both bounds go from mantissas to grains in the same way.
   proof {
     square_scales(low.value(), square.low.value(), two_to(exponent), square.lower() * two_to(0))
     square_scales(high.value(), square.high.value(), two_to(exponent), square.upper() * two_to(0))
@@ -252,11 +252,7 @@ pub fn Interval.leading_bits(self, bits: Size) -> Truncated? {
   if @low.is_zero() { return none }
   cut = @at(@exponent + @low.bit_length() - bits - 1)
   if cut.high.compare(plus_one(cut.low)) > 0 { return none }
-  proof {
-    mul_monotonic(cut.high.value(), cut.low.value() + 1, two_to(cut.exponent))
-    cut_is_long(self, cut, bits)
-  }
-
+  proof cut_is_long(self, cut, bits)
   Truncated { kept: Dyadic { mantissa: cut.low, exponent: cut.exponent }, has_more: true }
 }
 

@@ -78,7 +78,6 @@ fn whole_power(base: Dyadic, count: Int, is_inverse: Bool, bits: Size) -> Dyadic
     is_power(answer.value(), base.value(), count * two_to(0), is_inverse)
   } by {
     power_of_one(count)
-    grains.size_decides(base.mantissa.value(), 1)
     if result is some(answer) { parts_give_power(answer, base, count, is_inverse) }
   }
 

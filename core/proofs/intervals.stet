@@ -45,8 +45,6 @@ proof fn square_scales(root: Int, square: Int, unit: Int, scaled: Int) {
   require unit > 0, scaled == square * unit * unit
   claim if root * root <= square { (root * unit) * (root * unit) <= scaled }
   claim if root * root >= square { (root * unit) * (root * unit) >= scaled }
-
-  mul_monotonic(min(root * root, square), max(root * root, square), unit * unit)
 }
 
 proof fn mantissas_divide(a: Interval, b: Interval, quotient: Interval, shift: Int) {
@@ -59,7 +57,6 @@ proof fn mantissas_divide(a: Interval, b: Interval, quotient: Interval, shift: I
   unit = two_to(quotient.exponent) * two_to(b.exponent)
   grains.two_to_splits(quotient.exponent + shift, quotient.exponent)
   grains.places_add(quotient.exponent + shift, b.exponent)
-  prove power(2, shift) * unit == two_to(a.exponent) * two_to(0)
   mul_monotonic(quotient.low.value() * b.high.value(), a.low.value() * power(2, shift), unit)
   mul_monotonic(a.high.value() * power(2, shift), quotient.high.value() * b.low.value(), unit)
 }
@@ -71,8 +68,6 @@ proof fn sum_holds(a: Interval, b: Interval, total: Interval, x: Fraction, y: Fr
 
   common_denominator(a, x, y.denominator)
   common_denominator(b, y, x.denominator)
-  mul_monotonic(total.lower(), a.lower() + b.lower(), x.denominator * y.denominator)
-  mul_monotonic(a.upper() + b.upper(), total.upper(), x.denominator * y.denominator)
 }
 
 proof fn distance_holds(a: Interval, b: Interval, gap: Interval, x: Fraction, y: Fraction) {
@@ -120,6 +115,8 @@ proof fn product_holds(a: Interval, b: Interval, total: Interval, x: Fraction, y
     b.upper() * y.denominator,
   )
   mul_monotonic(total.lower() * one, a.lower() * b.lower(), common)
+
+  // The upper bound mirrors the lower.
   mul_monotonic(a.upper() * b.upper(), total.upper() * one, common)
   factor_cancels(total.lower() * common, x.numerator * y.numerator * one, one)
   factor_cancels(x.numerator * y.numerator * one, total.upper() * common, one)
@@ -135,6 +132,8 @@ proof fn quotient_holds(a: Interval, b: Interval, total: Interval, x: Fraction, 
   mul_monotonic(y.numerator * one, b.upper() * y.denominator, total.lower() * x.denominator)
   mul_monotonic(b.lower() * y.denominator, y.numerator * one, total.upper() * x.denominator)
   mul_monotonic(total.lower() * b.upper(), a.lower() * one, common)
+
+  // The upper bound mirrors the lower.
   mul_monotonic(a.upper() * one, total.upper() * b.lower(), common)
   common_denominator(a, x, y.denominator * one)
   factor_cancels(

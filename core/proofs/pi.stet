@@ -26,19 +26,13 @@ proof fn rest_is_small(before: Int, last: Int) {
   if before >= last { return }
   rest_is_small(before + 1, last)
   (ratio, later) = (true_ratio(before + 1), terms(before + 2, last))
-  terms_halve(before + 1)
-  mul_monotonic(later.total, true_weight(before + 1) * later.denominator, ratio.numerator)
+
+  // Each term is at most half of the one before.
   mul_monotonic(
     2 * true_weight(before + 1) * ratio.numerator,
     true_weight(before) * ratio.denominator,
     later.denominator,
   )
-}
-
-proof fn terms_halve(k: Int) {
-  require k >= 1
-  claim 2 * true_weight(k) * true_ratio(k).numerator
-    <= true_weight(k - 1) * true_ratio(k).denominator
 }
 
 // The total of a longer run, over the denominator of a shorter one.
@@ -57,9 +51,7 @@ proof fn longer_run_is_held(bounds: Interval, shorter: Int, longer: Int) {
 
   claim bounds.holds(scaled_total(shorter, longer))
 
-  rest = terms(shorter + 1, longer)
   runs_join(0, shorter, longer)
   rest_is_small(shorter, longer)
-  mul_monotonic(rest.total, true_weight(shorter) * rest.denominator, first.coefficient)
   intervals.whole_bounds_hold(bounds, scaled_total(shorter, longer))
 }

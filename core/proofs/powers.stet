@@ -29,7 +29,6 @@ proof fn root_keeps_power(answer: Int, root: Int, square: Int, exponent: Int, is
   big.exponents_add(one, exponent, exponent)
   power_of_product(root, root, exponent)
   power_of_product(square, one, exponent)
-  prove power(root, 2 * exponent) == power(square, exponent) * power(one, exponent)
 }
 
 proof fn place_multiplies(place: Int, count: Int) {
@@ -51,7 +50,6 @@ proof fn parts_give_power(answer: Dyadic, base: Dyadic, count: Int, is_inverse: 
   (one, raised) = (two_to(0), power(base.value(), count))
   place_multiplies(base.exponent, count)
   power_of_product(base.mantissa.value(), two_to(base.exponent), count)
-  power_of_power(base.value(), count, one)
   power_of_power(one, count, one)
   if is_inverse {
     power_of_one(count)
@@ -60,7 +58,6 @@ proof fn parts_give_power(answer: Dyadic, base: Dyadic, count: Int, is_inverse: 
     power_of_product(answer.value(), raised, one)
     power_of_product(power(one, count), one, one)
   } else {
-    prove answer.value() * power(one, count) == raised * one
     power_of_product(answer.value(), power(one, count), one)
     power_of_product(raised, one, one)
   }

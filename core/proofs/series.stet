@@ -14,7 +14,6 @@ proof fn top_is_low(interval: Interval, x: Fraction) {
   claim is_up_to_half(x)
 
   Dyadic { mantissa: interval.high, exponent: interval.exponent }.is_below_top(-1)
-  grains.two_to_doubles(0)
   mul_monotonic(2 * interval.upper(), two_to(0), x.denominator)
 }
 
