@@ -98,7 +98,7 @@ def whole(number):
 
 
 def hard_operands(operation, precision):
-    """Returns operands whose answer is a float or a tie, or hundreds of bits nearer one than usual."""
+    """Returns operands whose answer is a float or a tie, or is up to 1,500 bits from one."""
     answer = apply("set", precision + 1, random_operand(has_specials=False))
     bits = precision + random.randint(1, 1500)
     if operation == "pow" and random.random() < 0.5:

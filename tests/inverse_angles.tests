@@ -66,6 +66,14 @@ test "angles just beside an axis" {
   expect shown(tiny().atan2(huge().neg())) == "3.141592653589793 rounded_down"
 }
 
+test "a zero that came from an underflow has the same angles as any other" {
+  zero = float(1, -exponent_limit).mul(tiny()).value
+  expect shown(zero.acos(53)) == "1.5707963267948966 rounded_down"
+  expect shown(tiny().atan2(zero, 53)) == "1.5707963267948966 rounded_down"
+  expect shown(huge().atan2(zero.neg(), 53)) == "1.5707963267948966 rounded_down"
+  expect shown(zero.atan2(zero.neg(), 53)) == "3.141592653589793 rounded_down"
+}
+
 test "an angle underflows" {
   (smallest, greatest) = (float(1, -exponent_limit), float(1, exponent_limit - 1))
 
