@@ -17,14 +17,17 @@ fn report(bits: Precision) -> Text {
       bench.time("div", pairs, ((a, b)) => a.div(b).accuracy)
       bench.time("rem", pairs, ((a, b)) => a.rem(b).accuracy)
       bench.time("sqrt", pairs, ((a, _)) => a.sqrt().accuracy)
+      bench.time("parse", texts, text => Float.parse(text, bits).accuracy)
+      bench.time("print", pairs, ((a, _)) => "{a}")
+
+      // At a million bits, these would make a run take many minutes.
+      if bits > 100_000 { return }
       bench.time("pi", pairs, _ => Float.pi(bits).accuracy)
       bench.time("exp", pairs, ((a, _)) => a.exp().accuracy)
       bench.time("ln", pairs, ((a, _)) => a.ln().accuracy)
       bench.time("pow", pairs, ((a, b)) => a.pow(b).accuracy)
       bench.time("sin", pairs, ((a, _)) => a.sin().accuracy)
       bench.time("atan2", pairs, ((a, b)) => a.atan2(b).accuracy)
-      bench.time("parse", texts, text => Float.parse(text, bits).accuracy)
-      bench.time("print", pairs, ((a, _)) => "{a}")
     })
     .text()
 }
