@@ -16,7 +16,6 @@ None.
 
 ## Other rules
 - There is no NaN. A call with no answer, such as 0 / 0 or the logarithm of -1, fails.
-- Sine, cosine and tangent refuse a finite angle whose magnitude is 2^1048576 or more, with a failure that isn't the one for no answer.
 - On ordinary operands, the calls of rule 9 take under a millisecond at 200 bits, and under five seconds at 100,000. An angle just inside the limit takes under ten seconds at 53 bits.
 - A call may take time and memory according to the precision that I ask for, even if its answer is short or out of range.
 - Measuring the bytes that a sum takes is enough for rule 4. They need no proof.

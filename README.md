@@ -17,29 +17,41 @@ fn main() {
   // Or you can choose both.
   root = three.sqrt(precision: 24, rounding: :toward_positive)
   Console.print("{root.value} was {root.accuracy}")  // 1.7320509 was rounded_up
+
+  // Pi, powers, logarithms and angles are rounded once too.
+  sine = Float.pi(53).value.sin()
+  Console.print("{sine.value} was {sine.accuracy}")  // 1.2246467991473532e-16 was rounded_up
+  power = Float.from_f64(6.25).value.pow(Float.from_f64(1.5).value)
+  Console.print("{power.value} was {power.accuracy}")  // 15.625 was exact
 }
 ```
 
 demo/main.stet reruns an ill-conditioned calculation with more and more bits. Build it with `stet build demo/main.stet -o tmp/demo`, and run `tmp/demo`.
 
 ## Calls
-A call that may round returns a `Rounded { value, accuracy }`. The accuracy is `:exact`, `:rounded_up` (above the true answer) or `:rounded_down` (below it). The call's last argument is optional, and is the direction: `:nearest_even` (the default), `:nearest_away`, `:toward_zero`, `:away_from_zero`, `:toward_positive` or `:toward_negative`. Arithmetic takes an optional precision before that.
+A call that may round returns a `Rounded { value, accuracy }`. The accuracy is `:exact`, `:rounded_up` (above the true answer) or `:rounded_down` (below it). The call's last argument is optional, and is the direction: `:nearest_even` (the default), `:nearest_away`, `:toward_zero`, `:away_from_zero`, `:toward_positive` or `:toward_negative`. A calculation takes an optional precision before that.
 
 | To | Call |
 |-|-|
-| Make a value | `Float.parse(text, bits)`, `from_int(n, bits)`, `from_f64(x)`, `from_parts(mantissa, exponent, bits)`, `zero(bits)`, `infinity(bits)` |
+| Make a value | `Float.parse(text, bits)`, `from_int(n, bits)`, `from_f64(x)`, `from_parts(mantissa, exponent, bits)`, `zero(bits)`, `infinity(bits)`, `pi(bits)` |
 | Change its precision | `x.with_precision(bits)` |
 | Calculate | `x.add(y)`, `sub(y)`, `mul(y)`, `div(y)`, `sqrt()`, and `mul_add(y, z)` for x * y + z |
 | Take a remainder | `x.rem(y)` as C's `fmod` does, or `rem_nearest(y)` as IEEE 754 does |
+| Take a power or a logarithm | `x.exp()`, `ln()`, `pow(y)` |
+| Use an angle, in radians | `x.sin()`, `cos()`, `tan()` |
+| Find an angle | `x.asin()`, `acos()`, `atan()`, and `y.atan2(x)` for the point (x, y), from -pi to pi |
 | Change its sign | `x.neg()`, `abs()` |
 | Look at it | `x.compare(y)`, `is_zero()`, `is_infinite()`, `is_negative`, `precision`, and `parts()` for its exact value |
 | Convert it | `x.to_decimal(digits)`, `to_f64()`, `to_int()`, and `"{x}"` for the shortest text that reads back at its precision |
 
 - A precision is from 1 to 2^40 bits, memory allowing. Finite magnitudes other than zero are from 2^-(2^60) to just under 2^(2^60). An answer outside that range is rounded in your direction too, to an infinity, a zero or the last value inside it.
 - A call may take time and memory according to the precision that you ask for, even if its answer is short or out of range. Parsing "1.5" at a billion bits takes 125 MB.
-- Infinities and signed zeros follow IEEE 754, but there's no NaN. A call such as 0 / 0 fails with `Undefined`, and `parse` fails with `InvalidNumber`.
+- Infinities and signed zeros follow IEEE 754, but there's no NaN. A call such as 0 / 0, the logarithm of -1 or the sine of an infinity fails with `Undefined`, and `parse` fails with `InvalidNumber`.
+- `sin`, `cos` and `tan` answer for every angle whose magnitude is below 2^1048576, which is 2^`angle_limit`. They refuse finite ones from there up with `AngleTooLarge`, which you can catch apart from `Undefined`.
+- A power that fits is exact, even with a negative or fractional exponent. A finite negative number takes whole powers of any size, and infinite ones.
 - A Float has no `==`. Use `compare`, which returns -1, 0 or 1.
-- At 200 bits, a sum or a product takes under 0.1 µs, a quotient about 0.15 µs and a root about 0.6 µs. At a million bits, a product takes about 3 ms and a root 35 ms. tools/bench.stet measures these.
+- At 200 bits, a sum or a product takes under 0.1 µs, a quotient about 0.15 µs and a root about 0.6 µs. At a million bits, a product takes about 3 ms and a root 35 ms. An exponential, a logarithm, a power or an angle takes 20 to 60 µs at 200 bits, and up to about a second at 100,000. tools/bench.stet measures these.
+- Those calls work with more bits when an answer is very near a float or a tie. At 100,000 bits, the float after 3 to the power 2 takes 4 to 6 s. An angle just inside the limit takes about half a second at 53 bits.
 
 ## What's proved
 The proofs rely on the claims of Stet's `big` package. "Rounded once" is defined in meaning.stet for a Float, in machine.stet for an F64 or an Int, and in core/digits.stet for decimal digits.
@@ -52,20 +64,29 @@ The proofs rely on the claims of Stet's `big` package. "Rounded once" is defined
 - Raising a value's precision never changes it, and `neg` and `abs` change only its sign.
 - `compare` orders all values as on the number line.
 - **Memory.** Whatever the gap in exponents, `add`, `sub` and `mul_add` never shift a number up by more than all of the call's precisions added together, plus 2 bits. No big number that the sum adds, subtracts or rounds is longer than its two terms and the result's precision together, plus 3 bits, however it was built. The sum itself multiplies nothing, and takes no power.
-- **No crashes.** Given enough memory and stack, nothing panics in the arithmetic, `compare`, `parts` or the conversions other than text, except for the check in `sqrt` below.
+- **No crashes.** Given enough memory and stack, nothing panics in the arithmetic above, `compare`, `parts` or the conversions other than text, except for the check in `sqrt` below.
 
-**Checked on every call.** Three of those proofs rest on a check, which would panic rather than give a wrong answer:
-- `sqrt` checks the integer root that it gets from `big`.
+**Pi, exponentials, logarithms, powers and angles** are proved only in part, since the prover has no real numbers. Unless its answer is exact or a tie, each call works out a lower and an upper bound, and narrows them until they settle the result. These parts are proved:
+- The result is what every number strictly between those bounds rounds to, at your precision and in your direction, and its note is true of them all. That the true answer is one of those numbers is only tested.
+- Each call fails just where IEEE 754 gives a NaN or an angle is past the limit, with the failure that names the cause. Where IEEE 754 gives an exact zero, one or infinity for a special operand, so does the call, with the right sign.
+- A power is negative just when its base is and its exponent is odd. When `pow` works out an answer in full, that's the true power, and it's rounded once.
+- The bounds on a sum, a difference, a product, a quotient or a root hold its true value (core/intervals.stet). The bounds on each series hold all of its partial sums from some term on, and so its limit (core/series.stet and core/pi.stet).
+
+**Checked on every call.** Some of those proofs rest on a check, which would panic rather than give a wrong answer:
+- `sqrt`, and every other call that takes a root on the way, checks the integer root that it gets from `big`.
 - `to_decimal` and `"{x}"` check that an estimated logarithm left them a spare digit.
 - `"{x}"` checks that its digits are exact, or inside the interval that rounds to x. Given that, `parse` is proved to read the text back as x.
 
 **Only tested:**
+- That the true value of pi, an exponential, a logarithm, a power or an angle is between its bounds. That covers the choice of each series, the identities that lead from it to the answer, the sign of a logarithm, sine, cosine or tangent, and the shortcut for an answer far outside the range. The tests compare both the results and the bounds themselves with a slow model (tests/reference.tests), and the results with MPFR, on answers up to 1,500 bits from a float or a tie.
+- That those calls always finish and don't panic, which needs `pow` to find every answer that's exact or a tie.
+- Their time and memory. test/costs.py measures ordinary operands at 200 and 100,000 bits, angles just inside the limit, and exponents from one end of the range to the other.
 - That `parse`, `to_decimal` and `"{x}"` always finish, and don't panic.
 - That `"{x}"` is the shortest such text, and the nearest of those, and which layout a text has. The smallest magnitude is an exception: it prints with all the digits that its precision calls for, though a shorter text would underflow to it.
 - The bytes that a sum or a multiply-add really takes, which would also show a list that's built and never used. test/memory.py measures them at gaps from 0 to 2^59.
 - That a result holds only the memory that its own precision needs. test/kept_results.py measures that for every call that rounds to a Float.
 - That a call rounds to nearest, with ties going to even, if you leave out the direction. The claims are about the direction that it's given.
-- That the claims quote IEEE 754 and the syntax of a number rightly. tests/specials.tests asks the processor about zeros and infinities in everything but remainders, which have examples of their own.
+- That the claims quote IEEE 754 and the syntax of a number rightly. tests/specials.tests asks the processor about zeros and infinities in the arithmetic, `pow` and `atan2`. Remainders and the other calls have examples of their own.
 - That the package needs no trust. test/new_project.py adds it to a new project that grants it nothing, and there runs the example above, the demo and every public call.
 
 The tests also compare the package with a slow model on exact fractions (tests/model.tests), with the processor at 53 bits, and with MPFR where that's installed (test/mpfr.py).

@@ -69,7 +69,10 @@ class NewProject(unittest.TestCase):
         readme = (PACKAGE / "README.md").read_text(encoding="utf-8")
         [example] = re.findall(r"```stet\n(.*?)```", readme, re.DOTALL)
         promised = re.findall(r"Console\.print\(.*\)  // (.*)", example)
-        self.assertEqual(promised, ["200 bits: 3.3333e-2", "1.7320509 was rounded_up"])
+        self.assertEqual(promised, [
+            "200 bits: 3.3333e-2", "1.7320509 was rounded_up",
+            "1.2246467991473532e-16 was rounded_up", "15.625 was exact",
+        ])
         self.assertEqual(self.output_of(example), promised)
 
     def test_demo(self):
