@@ -13,10 +13,13 @@ None.
 7. If I add the package to my own project as its README says, I can use every public call without trusting it or granting it anything.
 8. The README's example builds there as written, and prints what it says.
 9. Pi and every exponential, logarithm, power and trigonometric call finishes, even on an exact answer or a tie. Its time and memory go by the precisions, however huge or tiny its operands are. Only a large angle, up to the limit, may cost more.
+10. The total of a list is its true total rounded once, so rules 1, 2, 4 and 5 hold for it, however its values cancel. The order of the list changes neither the result nor its note.
 
 ## Other rules
 - There is no NaN. A call with no answer, such as 0 / 0 or the logarithm of -1, fails.
 - On ordinary operands, the calls of rule 9 take under a millisecond at 200 bits, and under five seconds at 100,000. An angle just inside the limit takes under ten seconds at 53 bits.
+- The total of a million everyday values at 53 bits takes under a second.
+- The total of one value is that value at the result's precision, and the total of two is what adding them gives. Only the whole total can overflow or underflow, and never a part of it.
 - A call may take time and memory according to the precision that I ask for, even if its answer is short or out of range.
 - Measuring the bytes that a sum takes is enough for rule 4. They need no proof.
 - A failure's message prints as plain words, without quotation marks, even in a log.
