@@ -26,6 +26,7 @@ import ./core/roots
 import ./core/rounding as round
 import ./core/scaling
 import ./core/sums
+import ./core/totals { Addend }
 
 pub type Rounding = round.Rounding
 pub type Accuracy = round.Accuracy

@@ -77,6 +77,29 @@ pub fn Float.sub(
   signed_sum(@is_negative, @magnitude, not other.is_negative, other.magnitude, bits, rounding)
 }
 
+// Returns the total of a list. It's rounded only once, so the order of the list doesn't matter.
+//
+// The total of an empty list is +0, and has 1 bit if the precision is left out.
+pub fn Float.total(
+  values: [Float],
+  precision: Precision? = none,
+  rounding: Rounding = :nearest_even,
+) -> Rounded<Float> fails Undefined {
+  bits = precision else highest_precision(values)
+  if values.first_where(x => x.is_infinite()) is some(infinity) {
+    if values.any(x => x.is_infinite() and x.is_negative != infinity.is_negative) {
+      fail :infinity_minus_infinity
+    }
+
+    return exact_infinity(infinity.is_negative, bits)
+  }
+
+  total = totals.total(values.map(x => x.addend()), bits)
+    else return exact_zero(is_zero_total_negative(values, rounding), bits)
+
+  round_once(total.is_negative, take total.magnitude, bits, rounding)
+}
+
 // Returns the product.
 pub fn Float.mul(
   self,
@@ -315,4 +338,21 @@ fn signed_sum(
     1 => round_once(is_left_negative, sums.difference(a, b, bits), bits, rounding)
     else => round_once(is_right_negative, sums.difference(b, a, bits), bits, rounding)
   }
+}
+
+fn highest_precision(values: [Float]) -> Precision {
+  var highest: Precision = 1
+  for x in values { highest = max(highest, x.precision) }
+  highest
+}
+
+fn Float.addend(self) -> Addend {
+  :finite(magnitude) = @magnitude else panic("an infinity isn't added up")
+  Addend { is_negative: @is_negative, magnitude }
+}
+
+// The sign of a total that's exactly zero. If every value is negative, they can only be zeros.
+fn is_zero_total_negative(values: [Float], rounding: Rounding) -> Bool {
+  values.any(x => x.is_negative)
+    and (rounding == :toward_negative or values.all(x => x.is_negative))
 }

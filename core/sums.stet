@@ -55,7 +55,9 @@ pub fn difference(a: Dyadic, b: Dyadic, bits: Size) -> Truncated {
 
 // If an addend is wholly below this place, only its sign can affect the rounded sum. One spare bit
 // tells which neighbor is nearer, and the other replaces a top bit that a subtraction may clear.
-fn lowest_place(number: Dyadic, bits: Size) -> Int { min(number.exponent, number.top() - bits - 2) }
+pub fn lowest_place(number: Dyadic, bits: Size) -> Int {
+  min(number.exponent, number.top() - bits - 2)
+}
 
 fn padded(number: Dyadic, bits: Size) -> Dyadic {
   exponent = lowest_place(number, bits)

@@ -29,6 +29,7 @@ CALLS = [
     "long.with_precision({bits})",
     "long.add(three, {bits})", "long.add(near.neg(), {bits})",
     "long.sub(three, {bits})", "long.sub(near, {bits})",
+    "Float.total([long, three, long], {bits})", "Float.total([three, long, long.neg()], {bits})",
     "long.mul(three, {bits})",
     "long.mul_add(three, long, {bits})", "long.mul_add(near, near.mul(near).value.neg(), {bits})",
     "long.div(three, {bits})", "three.div(long, {bits})",

@@ -122,6 +122,7 @@ class NewProject(unittest.TestCase):
             "with_precision: 8 rounded_up",
             "add: 9 exact",
             "sub: 5 exact",
+            "total: 16 exact",
             "mul: 14 exact",
             "div: 3.5 exact",
             "mul_add: 21 exact",

@@ -16,6 +16,7 @@ test "every call rounds to nearest by default, with ties going to even" {
     tie.with_precision(2),
     tie.add(zero, 2),
     tie.sub(zero, 2),
+    Float.total([tie, one, one.neg()], 2),
     tie.mul(one, 2),
     tie.mul_add(one, zero, 2),
     tie.div(one, 2),

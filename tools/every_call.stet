@@ -18,6 +18,7 @@ fn main() {
 
   show("add", seven.add(two))
   show("sub", seven.sub(two))
+  show("total", Float.total([seven, two, seven]))
   show("mul", seven.mul(two))
   show("div", seven.div(two))
   show("mul_add", seven.mul_add(two, seven))
