@@ -115,9 +115,17 @@ def hard_operands(operation, precision):
     return [apply(INVERSES[operation], bits, answer)]
 
 
+def random_list():
+    """Returns values to total. Some cancel others, wholly or in part."""
+    values = [random_operand(random.random() < 0.3) for _ in range(random.randint(0, 8))]
+    for x in random.sample(values, random.randint(0, len(values))):
+        values.append(apply("neg", random.choice([x.precision, random_precision()]), x))
+    return random.sample(values, len(values))
+
+
 def random_call():
     """Returns a line for the driver, and MPFR's answer to it."""
-    operation = random.choice([*OPERATIONS, "parse", "to_decimal", "to_f64"])
+    operation = random.choice([*OPERATIONS, "parse", "to_decimal", "to_f64", "total"])
     result, direction = Number(random_precision()), random.randrange(len(DIRECTIONS))
     start = f"{operation} {result.precision} {DIRECTIONS[direction]}"
     if operation == "parse":
@@ -139,6 +147,12 @@ def random_call():
         [bits] = struct.unpack("Q", struct.pack("d", number))
         order = -mpfr.mpfr_cmp_d(byref(x), c_double(number))
         return f"{start} {x}/{x.precision}", f"{bits} {note(order)}"
+    if operation == "total":
+        values = random_list()
+        pointers = (c_void_p * len(values))(*map(ctypes.addressof, values))
+        order = mpfr.mpfr_sum(byref(result), pointers, c_long(len(values)), direction)
+        line = start + "".join(f" {x}/{x.precision}" for x in values)
+        return line, "undefined" if mpfr.mpfr_nan_p(byref(result)) else f"{result} {note(order)}"
     name, count = OPERATIONS[operation]
     operands = [random_operand() for _ in range(count)]
     if operation in (*INVERSES, "pow", "atan2") and random.random() < 0.4:
@@ -153,7 +167,7 @@ def random_call():
     return line, "undefined" if mpfr.mpfr_nan_p(byref(result)) else f"{result} {note(order)}"
 
 
-def main(count=60_000, seed=1):
+def main(count=63_000, seed=1):
     random.seed(seed)
     calls = [random_call() for _ in range(count)]
     subprocess.run(["stet", "build", "tools/driver.stet", "-o", "tmp/driver"], check=True)

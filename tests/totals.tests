@@ -1,4 +1,4 @@
-import anyfloat { Float, Precision, Rounding }
+import anyfloat { Float, Precision, Rounding, exponent_limit }
 import random
 import ./model { expect_rounded, fraction, whole }
 import ./samples { float, outcome, random_float, random_precision, shown, small_floats }
@@ -88,4 +88,51 @@ test "totals of mixed precisions agree with the model, in any order" (
     rng.shuffle(edit values)
     expect_true_total(values, random_precision(edit rng), rounding)
   }
+}
+
+// Short values make ties and exact subtotals, which only the values across a gap can settle.
+test "totals with gaps of every width between their values agree with the model" (
+  seed: u64,
+  rounding: Rounding,
+) {
+  var rng = random.new(seed), values = List<Float>(), exponent = 0
+  for _ in 0..8 {
+    x = float(rng.between(-7, 7), exponent, 3)
+    values.push(x)
+    if rng.below(3) == 0 { values.push(x.neg()) }
+    exponent -= [rng.below(4), rng.between(60, 76), rng.below(300)][rng.below(3)]
+    rng.shuffle(edit values)
+    expect_true_total(values, random_precision(edit rng), rounding)
+  }
+}
+
+test "many small values can carry across a gap, and outweigh a larger one" {
+  values = [float(1, each(0..20)), float(-1, 80)] + List.filled(1000, float(-1))
+  expect_true_total(values, each(2, 70), each(Rounding.all))
+}
+
+// Lining these up would take 2^61 bits.
+test "the smallest value survives a cancellation, and breaks a tie, across the widest gap" {
+  (huge, tiny) = (float(1, exponent_limit - 1), float(1, -exponent_limit))
+  (one, five) = (float(1), float(5))
+  expect outcome(Float.total([huge, tiny, huge.neg()])) == ("1p{-exponent_limit}", :exact)
+  expect shown(Float.total([huge, five, tiny, huge.neg()], 2)) == "6 rounded_up"
+  expect shown(Float.total([tiny, five, tiny.neg()], 2)) == "4 rounded_down"
+  expect shown(Float.total([five, tiny.neg()], 2, :nearest_away)) == "4 rounded_down"
+  expect outcome(Float.total([one, huge, tiny.neg(), one.neg()], 3, :toward_zero))
+    == ("7p{exponent_limit - 4}", :rounded_down)
+}
+
+test "only the whole total can overflow or underflow" {
+  huge = float(1, exponent_limit - 1)
+  expect outcome(Float.total([huge, huge, huge.neg()])) == ("1p{exponent_limit - 1}", :exact)
+  expect outcome(Float.total([huge, huge, huge])) == ("inf", :rounded_up)
+  expect outcome(Float.total([huge, huge, huge], 2, :toward_zero))
+    == ("3p{exponent_limit - 2}", :rounded_down)
+
+  (tiny, next) = (float(4, -exponent_limit - 2), float(5, -exponent_limit - 2))
+  expect outcome(Float.total([next, tiny.neg(), tiny])) == ("5p{-exponent_limit - 2}", :exact)
+  expect outcome(Float.total([tiny, next.neg()])) == ("-0", :rounded_up)
+  expect outcome(Float.total([next, tiny.neg()], 8, :toward_positive))
+    == ("1p{-exponent_limit}", :rounded_up)
 }

@@ -40,6 +40,7 @@ fn answer(line: Str) -> Text? {
 
   var operands = List<Float>()
   for word in words[3..] { operands.push(try read_operand(word)) }
+  if operation == "total" { return written(Float.total(operands, bits, rounding)) }
   x = operands[0]
   match operation {
     "with_precision" => written(x.with_precision(bits, rounding))
