@@ -1,5 +1,6 @@
 #!/usr/bin/env python3
-"""Measures the time and memory of pi, exponentials, logarithms, powers and angles."""
+"""Measures the time and memory of totals, pi, exponentials, logarithms, powers and angles."""
+import math
 import random
 import re
 import resource
@@ -10,6 +11,7 @@ from pathlib import Path
 
 PACKAGE = Path(__file__).resolve().parent.parent
 DRIVER = PACKAGE / "tmp/timed_driver"
+LONG_TOTAL = PACKAGE / "tmp/long_total"
 LIMIT = 1 << 60
 
 # The exponents of ordinary operands, for each call.
@@ -34,10 +36,10 @@ def ordinary(call, bits):
     return " ".join([call, str(bits), "nearest_even", *(operand(bits, top) for top in CALLS[call])])
 
 
-def timed(lines):
-    """Returns the driver's answers, and its time on the processor for each."""
+def timed(lines, program=DRIVER):
+    """Returns the program's answers, and its time on the processor for each."""
     before = resource.getrusage(resource.RUSAGE_CHILDREN)
-    output = subprocess.check_output([DRIVER], input="\n".join(lines), text=True, timeout=120)
+    output = subprocess.check_output([program], input="\n".join(lines), text=True, timeout=120)
     after = resource.getrusage(resource.RUSAGE_CHILDREN)
     seconds = after.ru_utime + after.ru_stime - before.ru_utime - before.ru_stime
     return output.splitlines(), seconds / len(lines)
@@ -76,6 +78,24 @@ class Costs(unittest.TestCase):
                 mantissa, exponent, accuracy = re.split("[p ]", answer, maxsplit=2)
                 self.assertEqual((int(mantissa) * 2.0 ** int(exponent), accuracy), (value, note))
                 self.assertLess(seconds, 10)
+
+    def test_totals_of_a_million_values(self):
+        subprocess.check_call(
+            ["stet", "build", "tools/long_total.stet", "-o", LONG_TOTAL], cwd=PACKAGE)
+        million = range(1_000_000)
+        for shape, expected in {
+            "tenths": 100_000,
+            "measurements": math.fsum((n - 400_000) * 0.37 for n in million),
+            "series": math.fsum((-1) ** n / (n + 1) for n in million),
+            "chain": math.fsum(math.ldexp(0.1, -50 * n) for n in million),
+            "scattered": 0.1,
+            "canceling": 0,
+            "one_long": math.fsum([1 / 3] + [0.1] * 999_999),
+        }.items():
+            with self.subTest(shape):
+                [answer], seconds = timed([shape], LONG_TOTAL)
+                self.assertEqual(float(answer), expected)
+                self.assertLess(seconds, 1)
 
     def test_huge_and_tiny_operands_cost_no_more(self):
         # A power of two is the likeliest to give an answer that's just beside a float.
