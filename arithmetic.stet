@@ -85,6 +85,15 @@ pub fn Float.total(
   precision: Precision? = none,
   rounding: Rounding = :nearest_even,
 ) -> Rounded<Float> fails Undefined {
+  // A shift is limited to 2^56 places, which only a list of petabytes could call for.
+  claim never panics except [Dyadic.mantissa_at, "deep recursion"]
+  claim terminates
+  claim if has_infinity(values, false) and has_infinity(values, true) {
+    fails :infinity_minus_infinity
+  } else {
+    succeeds and is_total(result, values, precision else highest_of(values), rounding)
+  }
+
   bits = precision else highest_precision(values)
   if values.first_where(x => x.is_infinite()) is some(infinity) {
     if values.any(x => x.is_infinite() and x.is_negative != infinity.is_negative) {
@@ -94,10 +103,7 @@ pub fn Float.total(
     return exact_infinity(infinity.is_negative, bits)
   }
 
-  total = totals.total(values.map(x => x.addend()), bits)
-    else return exact_zero(is_zero_total_negative(values, rounding), bits)
-
-  round_once(total.is_negative, take total.magnitude, bits, rounding)
+  finite_total(values, bits, rounding)
 }
 
 // Returns the product.
@@ -341,18 +347,40 @@ fn signed_sum(
 }
 
 fn highest_precision(values: [Float]) -> Precision {
+  claim result == highest_of(values)
+
   var highest: Precision = 1
-  for x in values { highest = max(highest, x.precision) }
+  for at, x in values {
+    invariant highest == highest_of(values[..at])
+
+    highest = max(highest, x.precision)
+  }
+
   highest
+}
+
+fn finite_total(values: [Float], bits: Precision, rounding: Rounding) -> Rounded<Float> {
+  spec answer = values.sum(x => x.value())
+
+  proved require every x in values { not x.is_infinite() }
+
+  claim never panics except [Dyadic.mantissa_at, "deep recursion"]
+  claim is_rounded_whole(result, answer, is_zero_total_negative(values, rounding), bits, rounding)
+
+  addends = values.map(x => x.addend())
+  prove totals.true_total(addends) == answer
+  if totals.total(addends, bits) is some(total) {
+    return round_once(total.is_negative, total.magnitude, bits, rounding)
+  }
+
+  // If every value is negative and they come to zero, they can only be zeros.
+  is_negative = values.any(x => x.is_negative)
+    and (rounding == :toward_negative or values.all(x => x.is_negative))
+
+  exact_zero(is_negative, bits)
 }
 
 fn Float.addend(self) -> Addend {
   :finite(magnitude) = @magnitude else panic("an infinity isn't added up")
   Addend { is_negative: @is_negative, magnitude }
-}
-
-// The sign of a total that's exactly zero. If every value is negative, they can only be zeros.
-fn is_zero_total_negative(values: [Float], rounding: Rounding) -> Bool {
-  values.any(x => x.is_negative)
-    and (rounding == :toward_negative or values.all(x => x.is_negative))
 }

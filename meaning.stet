@@ -150,6 +150,47 @@ spec fn is_sum(
   is_rounded_whole(rounded, answer, is_zero_negative, precision, rounding)
 }
 
+// The precision that a total has if none is given.
+spec fn highest_of(values: [Float]) -> Int {
+  claim every x in values { x.precision <= result }
+  claim if values.size == 0 {
+    result == 1
+  } else {
+    any x in values { x.precision == result }
+  }
+
+  last = values.last() else return 1
+  max(highest_of(values[..values.size - 1]), last.precision)
+}
+
+spec fn has_infinity(values: [Float], is_negative: Bool) -> Bool {
+  any x in values { x.is_infinite() and x.is_negative == is_negative }
+}
+
+spec fn has_only_zeros(values: [Float], is_negative: Bool) -> Bool {
+  every x in values { x.unsigned() == 0 and x.is_negative == is_negative }
+}
+
+// The sign of a total that's exactly zero. An empty list counts as having only positive zeros.
+spec fn is_zero_total_negative(values: [Float], rounding: Rounding) -> Bool {
+  not has_only_zeros(values, false)
+    and (has_only_zeros(values, true) or rounding == :toward_negative)
+}
+
+// Whether a result is the total of a list that has one.
+spec fn is_total(
+  rounded: Rounded<Float>,
+  values: [Float],
+  precision: Int,
+  rounding: Rounding,
+) -> Bool {
+  if has_infinity(values, false) { return is_exact_infinity(rounded, false, precision) }
+  if has_infinity(values, true) { return is_exact_infinity(rounded, true, precision) }
+
+  is_zero_negative = is_zero_total_negative(values, rounding)
+  is_rounded_whole(rounded, values.sum(x => x.value()), is_zero_negative, precision, rounding)
+}
+
 spec fn are_finite(a: Float, b: Float) -> Bool { not a.is_infinite() and not b.is_infinite() }
 
 // -1 or 1 for an infinity, and 0 for anything between them.
