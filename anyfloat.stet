@@ -6,7 +6,7 @@
 pub module
 
 part arithmetic, exponentials, machine, meaning, narrowing, text, trigonometry
-part proofs/limits, proofs/machine, proofs/values
+part proofs/limits, proofs/lists, proofs/machine, proofs/values
 
 import big { Integer, Nat }
 import ./core/angles

@@ -88,7 +88,7 @@ pub fn Float.total(
   // A shift is limited to 2^56 places, which only a list of petabytes could call for.
   claim never panics except [Dyadic.mantissa_at, "deep recursion"]
   claim terminates
-  claim if has_infinity(values, false) and has_infinity(values, true) {
+  claim if has_both_infinities(values) {
     fails :infinity_minus_infinity
   } else {
     succeeds and is_total(result, values, precision else highest_of(values), rounding)

@@ -167,6 +167,10 @@ spec fn has_infinity(values: [Float], is_negative: Bool) -> Bool {
   any x in values { x.is_infinite() and x.is_negative == is_negative }
 }
 
+internal spec fn has_both_infinities(values: [Float]) -> Bool {
+  has_infinity(values, false) and has_infinity(values, true)
+}
+
 spec fn has_only_zeros(values: [Float], is_negative: Bool) -> Bool {
   every x in values { x.unsigned() == 0 and x.is_negative == is_negative }
 }

@@ -1,7 +1,9 @@
 // Each operation claims `is_rounded`, which is a recipe and could be a wrong one. These laws say
 // what it guarantees with no recipe, by comparing the result with every other float.
 
-import ./anyfloat { Float, Precision, Rounded, Rounding, exponent_limit, is_rounded }
+import ./anyfloat {
+  Float, Precision, Rounded, Rounding, exponent_limit, has_both_infinities, is_rounded,
+}
 import ./core/grains { Truth, top_of, two_to }
 import ./core/numerals { after_sign, spelled_by }
 
@@ -151,6 +153,53 @@ pub proof fn printed_text_reads_back(x: Float) {
       and spelled_by(after_sign(text)) is some(written) {
     anyfloat.limits_keep_nearest(x, written.truth())
   }
+}
+
+// The order of a list changes neither its total nor the note, nor whether it has the infinities of
+// both signs that make the call fail.
+pub proof fn total_ignores_order(
+  a: [Float],
+  b: [Float],
+  precision: Precision?,
+  rounding: Rounding,
+) {
+  require is_permutation(a, b)
+
+  claim has_both_infinities(a) == has_both_infinities(b)
+  claim if Float.total(a, precision, rounding) returns first
+      and Float.total(b, precision, rounding) returns second {
+    are_alike(first, second)
+  }
+
+  anyfloat.order_is_ignored(a, b, rounding)
+}
+
+// The total of one value is that value at the result's precision.
+pub proof fn total_of_one(x: Float, precision: Precision?, rounding: Rounding) {
+  claim if Float.total([x], precision, rounding) returns total
+      and x.with_precision(precision else x.precision, rounding) returns alone {
+    are_alike(total, alone)
+  }
+
+  anyfloat.one_value(x, rounding)
+}
+
+// The total of two values is just what adding them gives.
+pub proof fn total_of_two(x: Float, y: Float, precision: Precision?, rounding: Rounding) {
+  claim if Float.total([x, y], precision, rounding) returns total
+      and x.add(y, precision, rounding) returns sum {
+    are_alike(total, sum)
+  }
+
+  anyfloat.two_values(x, y, rounding)
+}
+
+spec fn are_alike(a: Rounded<Float>, b: Rounded<Float>) -> Bool {
+  a.accuracy == b.accuracy
+    and a.value.precision == b.value.precision
+    and a.value.is_negative == b.value.is_negative
+    and a.value.is_infinite() == b.value.is_infinite()
+    and a.value.unsigned() == b.value.unsigned()
 }
 
 // Whether the last of a float's bits is 0, when it's written out to its full precision.
