@@ -350,12 +350,7 @@ fn highest_precision(values: [Float]) -> Precision {
   claim result == highest_of(values)
 
   var highest: Precision = 1
-  for at, x in values {
-    invariant highest == highest_of(values[..at])
-
-    highest = max(highest, x.precision)
-  }
-
+  for x in values { highest = max(highest, x.precision) }
   highest
 }
 

@@ -180,8 +180,6 @@ pub proof fn total_of_one(x: Float, precision: Precision?, rounding: Rounding) {
       and x.with_precision(precision else x.precision, rounding) returns alone {
     are_alike(total, alone)
   }
-
-  anyfloat.one_value(x, rounding)
 }
 
 // The total of two values is just what adding them gives.
@@ -190,8 +188,6 @@ pub proof fn total_of_two(x: Float, y: Float, precision: Precision?, rounding: R
       and x.add(y, precision, rounding) returns sum {
     are_alike(total, sum)
   }
-
-  anyfloat.two_values(x, y, rounding)
 }
 
 spec fn are_alike(a: Rounded<Float>, b: Rounded<Float>) -> Bool {

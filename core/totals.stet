@@ -60,7 +60,6 @@ pub fn total(take addends: List<Addend>, bits: Size) -> Total? {
   tail = first_uncanceled(rest)
     else return Total { is_negative, magnitude: Truncated { kept: subtotal.magnitude } }
 
-  proof tail.subtotal.magnitude.is_below_top(tail.subtotal.magnitude.exponent)
   magnitude =
     nudged(subtotal.magnitude, place, is_outward: tail.subtotal.is_negative == is_negative)
   proof is_long_enough(magnitude, max(answer, -answer), bits)
@@ -102,7 +101,6 @@ fn first_uncanceled(addends: [Addend]) -> Tally? {
     decreases rest.size
 
     tally = add_run(rest[0], rest[1..], rest[0].magnitude.exponent)
-    proof tally.subtotal.magnitude.is_below_top(tally.subtotal.magnitude.exponent)
     if not tally.subtotal.magnitude.is_zero() { return tally }
     rest = tally.rest
   }

@@ -19,11 +19,8 @@ proof fn cannot_reach(addends: [Addend], place: Int) {
   claim 2 * max(true_total(addends), -true_total(addends)) < two_to(place)
 
   if addends.size == 0 { return }
-  prove addends[0].top() + headroom <= place
   each_is_small(addends, place - headroom)
   grains.two_to_splits(place, place - headroom)
-  big.power_of_two_is_monotonic(58, headroom)
-  big.power_of_two_is_shift(58)
 }
 
 proof fn each_is_small(addends: [Addend], place: Int) {
@@ -45,10 +42,7 @@ proof fn keeps_its_size(leading: Addend, answer: Int, place: Int, bits: Int) {
   claim max(answer, -answer) >= two_to(place + bits) >= 2 * two_to(place)
 
   leading.magnitude.is_below_top(leading.top() - 1)
-  grains.two_to_grows(leading.magnitude.exponent, leading.top() - 1)
-  grains.two_to_doubles(leading.top() - 1)
   grains.two_to_grows(place + bits, leading.top() - 2)
-  grains.two_to_doubles(place + bits)
   grains.two_to_grows(place, place + bits - 1)
 }
 
