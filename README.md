@@ -18,6 +18,10 @@ fn main() {
   root = three.sqrt(precision: 24, rounding: :toward_positive)
   Console.print("{root.value} was {root.accuracy}")  // 1.7320509 was rounded_up
 
+  // A list's total is rounded once, and not at each step.
+  total = Float.total(List.filled(1_000_000, Float.from_f64(0.1).value))
+  Console.print("{total.value} was {total.accuracy}")  // 100000 was rounded_down
+
   // Pi, powers, logarithms and angles are rounded once too.
   sine = Float.pi(53).value.sin()
   Console.print("{sine.value} was {sine.accuracy}")  // 1.2246467991473532e-16 was rounded_up
@@ -36,6 +40,7 @@ A call that may round returns a `Rounded { value, accuracy }`. The accuracy is `
 | Make a value | `Float.parse(text, bits)`, `from_int(n, bits)`, `from_f64(x)`, `from_parts(mantissa, exponent, bits)`, `zero(bits)`, `infinity(bits)`, `pi(bits)` |
 | Change its precision | `x.with_precision(bits)` |
 | Calculate | `x.add(y)`, `sub(y)`, `mul(y)`, `div(y)`, `sqrt()`, and `mul_add(y, z)` for x * y + z |
+| Add up a list | `Float.total(values)` |
 | Take a remainder | `x.rem(y)` as C's `fmod` does, or `rem_nearest(y)` as IEEE 754 does |
 | Take a power or a logarithm | `x.exp()`, `ln()`, `pow(y)` |
 | Use an angle, in radians | `x.sin()`, `cos()`, `tan()` |
@@ -47,6 +52,8 @@ A call that may round returns a `Rounded { value, accuracy }`. The accuracy is `
 - A precision is from 1 to 2^40 bits, memory allowing. Finite magnitudes other than zero are from 2^-(2^60) to just under 2^(2^60). An answer outside that range is rounded in your direction too, to an infinity, a zero or the last value inside it.
 - A call may take time and memory according to the precision that you ask for, even if its answer is short or out of range. Parsing "1.5" at a billion bits takes 125 MB.
 - Infinities and signed zeros follow IEEE 754, but there's no NaN. A call such as 0 / 0, the logarithm of -1 or the sine of an infinity fails with `Undefined`, and `parse` fails with `InvalidNumber`.
+- A total has the highest precision in its list unless you choose one, and the list's order doesn't matter. That of an empty list is +0, with 1 bit by default. Zeros that all have one sign keep it, and any other total of exactly zero is +0, or -0 toward negative. A list with infinities of both signs fails, as infinity minus infinity does.
+- A million values of 53 bits take 0.1 to 0.25 s to total, however far apart they are. The call works on a copy of them.
 - `sin`, `cos` and `tan` answer for every angle whose magnitude is below 2^1048576, which is 2^`angle_limit`. They refuse finite ones from there up with `AngleTooLarge`, which you can catch apart from `Undefined`.
 - A power that fits is exact, even with a negative or fractional exponent. A finite negative number takes whole powers of any size, and infinite ones.
 - A Float has no `==`. Use `compare`, which returns -1, 0 or 1.
@@ -54,17 +61,18 @@ A call that may round returns a `Rounded { value, accuracy }`. The accuracy is `
 - Those calls work with more bits when an answer is very near a float or a tie. At 100,000 bits, the float after 3 to the power 2 takes 4 to 6 s. An angle just inside the limit takes about half a second at 53 bits.
 
 ## What's proved
-The proofs rely on the claims of Stet's `big` package. "Rounded once" is defined in meaning.stet for a Float, in machine.stet for an F64 or an Int, and in core/digits.stet for decimal digits.
+The proofs rely on the claims of Stet's `big` package, and of its sort. "Rounded once" is defined in meaning.stet for a Float, in machine.stet for an F64 or an Int, and in core/digits.stet for decimal digits.
 
 - **Arithmetic.** For finite operands of any precisions, `add`, `sub`, `mul`, `div`, `mul_add`, `rem`, `rem_nearest`, `sqrt` and `with_precision` give the true answer rounded once, with the right precision and note, whenever there is a finite answer. That covers ties, overflow and underflow.
 - **Infinities and zeros.** For every other operand, those calls give IEEE 754's answer, and every zero has IEEE 754's sign. They fail just where it gives a NaN, with the failure that names the cause.
+- **Totals.** For any list of finite values, `Float.total` gives the true total rounded once, with the right precision and note, and a zero has the sign given above. Infinities of one sign give that infinity, and it fails just for those of both. Reordering the list changes neither the result nor its note. The total of one value is what `with_precision` gives, and that of two is what `add` gives. The call always finishes.
 - **Making a value.** `from_int`, `from_parts`, `from_f64` and `parse` round the exact value of their input once, whatever its exponent. `from_f64` fails just for a NaN, and `parse` just for a text that's neither an infinity nor a number as core/numerals.stet defines one.
 - **Reading a value.** `to_f64`, `to_int` and the text of `to_decimal` are the value rounded once, with a true note. `to_int` gives none just for an infinity or a result that doesn't fit. `parts` is the exact value, and its mantissa is odd unless it's zero.
 - **The definition for a Float is the right one** (proved.stet). A result is on the side that you chose, and no float of its precision lies between it and the true answer. In rounding to nearest, none is nearer than a finite result, a tie goes to even or away from zero as you chose, and overflow begins half a step past the largest value.
 - Raising a value's precision never changes it, and `neg` and `abs` change only its sign.
 - `compare` orders all values as on the number line.
 - **Memory.** Whatever the gap in exponents, `add`, `sub` and `mul_add` never shift a number up by more than all of the call's precisions added together, plus 2 bits. No big number that the sum adds, subtracts or rounds is longer than its two terms and the result's precision together, plus 3 bits, however it was built. The sum itself multiplies nothing, and takes no power.
-- **No crashes.** Given enough memory and stack, nothing panics in the arithmetic above, `compare`, `parts` or the conversions other than text, except for the check in `sqrt` below.
+- **No crashes.** Given enough memory and stack, nothing panics in the arithmetic above, `compare`, `parts` or the conversions other than text, except for the check in `sqrt` below. Nor does anything in `total`, apart from the checks on a shift that lines two numbers up, which are only tested.
 
 **Pi, exponentials, logarithms, powers and angles** are proved only in part, since the prover has no real numbers. Unless its answer is exact or a tie, each call works out a lower and an upper bound, and narrows them until they settle the result. These parts are proved:
 - The result is what every number strictly between those bounds rounds to, at your precision and in your direction, and its note is true of them all. That the true answer is one of those numbers is only tested.
@@ -84,6 +92,7 @@ The proofs rely on the claims of Stet's `big` package. "Rounded once" is defined
 - That `parse`, `to_decimal` and `"{x}"` always finish, and don't panic.
 - That `"{x}"` is the shortest such text, and the nearest of those, and which layout a text has. The smallest magnitude is an exception: it prints with all the digits that its precision calls for, though a shorter text would underflow to it.
 - The bytes that a sum or a multiply-add really takes, which would also show a list that's built and never used. test/memory.py measures them at gaps from 0 to 2^59.
+- A total's time and memory, and that it never asks for a shift past `big`'s limit of 2^56 places, which should take a list of petabytes. test/costs.py times lists of a million values, and test/memory.py measures totals across those same gaps.
 - That a result holds only the memory that its own precision needs. test/kept_results.py measures that for every call that rounds to a Float.
 - That a call rounds to nearest, with ties going to even, if you leave out the direction. The claims are about the direction that it's given.
 - That the claims quote IEEE 754 and the syntax of a number rightly. tests/specials.tests asks the processor about zeros and infinities in the arithmetic, `pow` and `atan2`. Remainders and the other calls have examples of their own.

@@ -70,7 +70,7 @@ class NewProject(unittest.TestCase):
         [example] = re.findall(r"```stet\n(.*?)```", readme, re.DOTALL)
         promised = re.findall(r"Console\.print\(.*\)  // (.*)", example)
         self.assertEqual(promised, [
-            "200 bits: 3.3333e-2", "1.7320509 was rounded_up",
+            "200 bits: 3.3333e-2", "1.7320509 was rounded_up", "100000 was rounded_down",
             "1.2246467991473532e-16 was rounded_up", "15.625 was exact",
         ])
         self.assertEqual(self.output_of(example), promised)
