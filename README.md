@@ -61,20 +61,20 @@ A call that may round returns a `Rounded { value, accuracy }`. The accuracy is `
 - Those calls work with more bits when an answer is very near a float or a tie. At 100,000 bits, the float after 3 to the power 2 takes 4 to 6 s. An angle just inside the limit takes about half a second at 53 bits.
 
 ## What's proved
-The proofs rely on the claims of Stet's `big` package, and of its sort. "Rounded once" is defined in meaning.stet for a Float, in machine.stet for an F64 or an Int, and in core/digits.stet for decimal digits.
+The proofs rely on the claims of Stet's `big` package, and of its sort. "Rounded once" is defined in meaning.stet for a Float, in machine.stet for an F64 or an Int, and in core/digits.stet for decimal digits. Each rule says what a call gives if it finishes. Only `total` has a proof that it always does.
 
 - **Arithmetic.** For finite operands of any precisions, `add`, `sub`, `mul`, `div`, `mul_add`, `rem`, `rem_nearest`, `sqrt` and `with_precision` give the true answer rounded once, with the right precision and note, whenever there is a finite answer. That covers ties, overflow and underflow.
 - **Infinities and zeros.** For every other operand, those calls give IEEE 754's answer, and every zero has IEEE 754's sign. They fail just where it gives a NaN, with the failure that names the cause.
-- **Totals.** For any list of finite values, `Float.total` gives the true total rounded once, with the right precision and note, and a zero has the sign given above. Infinities of one sign give that infinity, and it fails just for those of both. Reordering the list changes neither the result nor its note. The total of one value is what `with_precision` gives, and that of two is what `add` gives. The call always finishes.
+- **Totals.** For any list of finite values, `Float.total` gives the true total rounded once, with the right precision and note, and a zero has the sign given above. Infinities of one sign give that infinity, and it fails just for those of both. Reordering the list changes neither the result nor its note. The total of one value is what `with_precision` gives, and that of two is what `add` gives.
 - **Making a value.** `from_int`, `from_parts`, `from_f64` and `parse` round the exact value of their input once, whatever its exponent. `from_f64` fails just for a NaN, and `parse` just for a text that's neither an infinity nor a number as core/numerals.stet defines one.
 - **Reading a value.** `to_f64`, `to_int` and the text of `to_decimal` are the value rounded once, with a true note. `to_int` gives none just for an infinity or a result that doesn't fit. `parts` is the exact value, and its mantissa is odd unless it's zero.
-- **The definition for a Float is the right one** (proved.stet). A result is on the side that you chose, and no float of its precision lies between it and the true answer. In rounding to nearest, none is nearer than a finite result, a tie goes to even or away from zero as you chose, and overflow begins half a step past the largest value.
+- **What "rounded once" guarantees for a Float** (proved.stet). A result is on the side that you chose, and no float of its precision lies between it and the true answer. In rounding to nearest, none is nearer than a finite result, a tie goes to even or away from zero as you chose, and overflow begins half a step past the largest value.
 - Raising a value's precision never changes it, and `neg` and `abs` change only its sign.
 - `compare` orders all values as on the number line.
-- **Memory.** Whatever the gap in exponents, `add`, `sub` and `mul_add` never shift a number up by more than all of the call's precisions added together, plus 2 bits. No big number that the sum adds, subtracts or rounds is longer than its two terms and the result's precision together, plus 3 bits, however it was built. The sum itself multiplies nothing, and takes no power.
-- **No crashes.** Given enough memory and stack, nothing panics in the arithmetic above, `compare`, `parts` or the conversions other than text, except for the check in `sqrt` below. Nor does anything in `total`, apart from the checks on a shift that lines two numbers up, which are only tested.
+- **Memory.** In `add`, `sub` and `mul_add`, the numbers that are lined up, added and rounded have lengths that go by the call's precisions, whatever the gap in exponents. The bytes that the call takes are only tested.
+- **No crashes.** Given enough memory and stack, nothing panics in the arithmetic above, `total`, `compare`, `parts` or the conversions other than text. The proof leaves out two things: the check in `sqrt` below, and the checks on the shifts that line up a total's values.
 
-**Pi, exponentials, logarithms, powers and angles** are proved only in part, since the prover has no real numbers. Unless its answer is exact or a tie, each call works out a lower and an upper bound, and narrows them until they settle the result. These parts are proved:
+**Pi, exponentials, logarithms, powers and angles** are tested, and not proved, to give the true answer rounded once, since the prover has no real numbers. Unless its answer is exact or a tie, each call works out a lower and an upper bound, and narrows them until they settle the result. These parts are proved:
 - The result is what every number strictly between those bounds rounds to, at your precision and in your direction, and its note is true of them all. That the true answer is one of those numbers is only tested.
 - Each call fails just where IEEE 754 gives a NaN or an angle is past the limit, with the failure that names the cause. Where IEEE 754 gives an exact zero, one or infinity for a special operand, so does the call, with the right sign.
 - A power is negative just when its base is and its exponent is odd. When `pow` works out an answer in full, that's the true power, and it's rounded once.
@@ -89,10 +89,10 @@ The proofs rely on the claims of Stet's `big` package, and of its sort. "Rounded
 - That the true value of pi, an exponential, a logarithm, a power or an angle is between its bounds. That covers the choice of each series, the identities that lead from it to the answer, the sign of a logarithm, sine, cosine or tangent, and the shortcut for an answer far outside the range. The tests compare both the results and the bounds themselves with a slow model (tests/reference.tests), and the results with MPFR, on answers up to 1,500 bits from a float or a tie.
 - That those calls always finish and don't panic, which needs `pow` to find every answer that's exact or a tie.
 - Their time and memory. test/costs.py measures ordinary operands at 200 and 100,000 bits, angles just inside the limit, and exponents from one end of the range to the other.
-- That `parse`, `to_decimal` and `"{x}"` always finish, and don't panic.
+- That the arithmetic and the conversions always finish, and that `parse`, `to_decimal` and `"{x}"` don't panic.
 - That `"{x}"` is the shortest such text, and the nearest of those, and which layout a text has. The smallest magnitude is an exception: it prints with all the digits that its precision calls for, though a shorter text would underflow to it.
 - The bytes that a sum or a multiply-add really takes, which would also show a list that's built and never used. test/memory.py measures them at gaps from 0 to 2^59.
-- A total's time and memory, and that it never asks for a shift past `big`'s limit of 2^56 places, which should take a list of petabytes. test/costs.py times lists of a million values, and test/memory.py measures totals across those same gaps.
+- A total's time and memory, and that its shifts pass their checks. `big` limits a shift to 2^56 places, and reaching that should take a list of petabytes. test/costs.py times lists of a million values, and test/memory.py measures totals across those same gaps.
 - That a result holds only the memory that its own precision needs. test/kept_results.py measures that for every call that rounds to a Float.
 - That a call rounds to nearest, with ties going to even, if you leave out the direction. The claims are about the direction that it's given.
 - That the claims quote IEEE 754 and the syntax of a number rightly. tests/specials.tests asks the processor about zeros and infinities in the arithmetic, `pow` and `atan2`. Remainders and the other calls have examples of their own.
