@@ -14,6 +14,7 @@ None.
 8. The README's example builds there as written, and prints what it says.
 9. Pi and every exponential, logarithm, power and trigonometric call finishes, even on an exact answer or a tie. Its time and memory go by the precisions, however huge or tiny its operands are. Only a large angle, up to the limit, may cost more.
 10. The total of a list is its true total rounded once, so rules 1, 2, 4 and 5 hold for it, however its values cancel. The order of the list changes neither the result nor its note.
+11. A power whose exponent is 0.5, or a whole number from -1000 to 1000, takes under two seconds when its base and result have up to a million bits, even if its answer is very near a float or a tie.
 
 ## Other rules
 - There is no NaN. A call with no answer, such as 0 / 0 or the logarithm of -1, fails.

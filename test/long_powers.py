@@ -5,6 +5,7 @@ import unittest
 
 from stopwatch import MILLION, Stopwatch, double, random_operand
 
+LIMIT = 1 << 60
 DIRECTIONS = [
     "nearest_even", "nearest_away", "toward_zero", "away_from_zero", "toward_positive",
     "toward_negative",
@@ -17,6 +18,21 @@ def value(operation, bits, *operands):
 
 def power(base, exponent, bits, rounding="nearest_even"):
     return watch.call(2, "pow", bits, base, double(exponent), rounding=rounding)
+
+
+def base_beside(answer, exponent, is_above):
+    """Returns a base whose power is just beside a whole number. The exponent is ±2^k."""
+    side = "toward_positive" if is_above == (exponent > 0) else "toward_negative"
+
+    def step(operation, *operands):
+        return watch.call(10, operation, MILLION, *operands, rounding=side)[0]
+
+    if exponent == 0.5:
+        return step("add", f"{answer**2}p0/200", f"{'' if is_above else '-'}1p{-MILLION}/1")
+    base = f"{answer}p0/64" if exponent > 0 else step("div", double(1), f"{answer}p0/64")
+    for _ in range(abs(exponent).bit_length() - 1):
+        base = step("sqrt", base)
+    return base
 
 
 class LongPowers(unittest.TestCase):
@@ -57,6 +73,34 @@ class LongPowers(unittest.TestCase):
         self.assertSame(
             power(x, 2, 1_999_998, "nearest_away"),
             (one_plus(1_999_998, 999_998, 1_999_997), "rounded_up"))
+
+    def test_any_small_power_of_any_base(self):
+        for exponent in [0.5, -1000, -1, 1, 1000, *random.sample(range(-999, 1000), 3)]:
+            # The last two overflow or underflow, unless the exponent is small.
+            for top in (0, random.randint(-LIMIT, LIMIT) >> 10, LIMIT, 2 - LIMIT):
+                with self.subTest(exponent=exponent, top=top):
+                    power(random_operand(top), exponent, MILLION, random.choice(DIRECTIONS))
+
+    def test_any_base_beside_a_short_number(self):
+        for exponent in [0.5, -1000, 1000, *random.sample(range(-33, 34), 3)]:
+            for short in (1, 3, 4):
+                step = random.choice(["", "-"]) + f"1p{3 - MILLION}/1"
+                base = value("add", MILLION, double(short), step)
+                for bits in (53, MILLION):
+                    with self.subTest(exponent=exponent, short=short, bits=bits):
+                        power(base, exponent, bits)
+
+    def test_an_answer_a_million_bits_from_a_float_or_a_tie_is_on_the_right_side(self):
+        for exponent in (0.5, -1, 2, -4, 32, 512, -512):
+            # With 53 bits, the first is a float and the second is a tie.
+            for answer, below, above in [
+                (2**53 + 2, (2**53 + 2, "rounded_up"), (2**53 + 2, "rounded_down")),
+                (2**53 + 1, (2**53, "rounded_down"), (2**53 + 2, "rounded_up")),
+            ]:
+                for is_above, (result, note) in enumerate([below, above]):
+                    with self.subTest(exponent=exponent, answer=answer, is_above=is_above):
+                        base = base_beside(answer, exponent, is_above)
+                        self.assertSame(power(base, exponent, 53), (double(result), note))
 
 
 watch = Stopwatch("power_driver")
