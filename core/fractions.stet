@@ -1,5 +1,6 @@
 // Exact fractions, for claims about what lies between two bounds. Nothing here is compiled.
 
+import big { power }
 import ./grains { two_to }
 
 // The denominator should be positive.
@@ -33,6 +34,10 @@ pub spec fn Fraction.times(self, other: Fraction) -> Fraction {
     numerator: @numerator * other.numerator,
     denominator: @denominator * other.denominator,
   }
+}
+
+pub spec fn Fraction.to_the(self, count: Int) -> Fraction {
+  Fraction { numerator: power(@numerator, count), denominator: power(@denominator, count) }
 }
 
 // The divisor should be positive.

@@ -7,22 +7,51 @@ import ./series { Series }
 // e^(2^60) is over 2^(1.4 * 2^60), so it and its reciprocal are far outside any float's range.
 const far_top = 60
 
-// Bounds base^exponent, or base^-exponent if `is_inverse`. The base isn't 0 or 1.
+// An exponent below 2^small_top takes a few dozen products, which cost far less than a logarithm.
+const small_top = 16
+
+// Bounds base^exponent, or base^-exponent if `is_inverse`. The base isn't 0 or 1, and the exponent
+// isn't 0.
 pub fn power(base: Dyadic, exponent: Dyadic, is_inverse: Bool, bits: Size) -> Interval {
+  if count_halves(exponent) is some(halves) { return small_power(base, halves, is_inverse, bits) }
+
   // The bits of the product's whole part only decide the answer's exponent.
   log = logarithm(base, bits + far_top)
   product = log.magnitude.times(Interval.exactly(exponent, bits))
   exponential(product.signed(log.is_negative != is_inverse), bits)
 }
 
-// Bounds e^x, or gives a stand-in that overflows or underflows just as it does.
-pub fn exponential(x: Signed, bits: Size) -> Interval {
-  growth = if whole(1).times_two_to(far_top).is_at_most(x.magnitude) {
-    whole(1).times_two_to(2 << far_top)
-  } else {
-    positive_exponential(x.magnitude, bits)
-  }
+// Returns none unless the exponent is small, and a whole number of halves.
+fn count_halves(exponent: Dyadic) -> Int? {
+  short = exponent.reduced()
+  if short.exponent < -1 or short.top() > small_top { return none }
+  Int(try short.mantissa_at(-1).to_u64())
+}
 
+fn small_power(base: Dyadic, halves: Int, is_inverse: Bool, bits: Size) -> Interval {
+  // The base is from 2^octaves to 2^(octaves + 1), or its reciprocal is. A power that's past
+  // 2^(1.5 * 2^60) might not fit an exponent.
+  octaves = max(base.top() - 1, -base.top())
+  if octaves > (3 << far_top) / halves { return stand_in(is_tiny: (base.top() <= 0) != is_inverse) }
+
+  x = Interval.exactly(base, bits).with_bits(bits + small_top)
+  raised = if halves % 2 == 0 { x.to_the(halves / 2) } else { x.square_root().to_the(halves) }
+  bounds = if is_inverse { whole(1).over(raised) } else { raised }
+
+  // If nothing was rounded, the answer isn't strictly between the bounds, as callers need it to be.
+  if bounds.low == bounds.high { bounds.widened() } else { bounds }
+}
+
+// It underflows or overflows just as any answer far outside the range does.
+fn stand_in(is_tiny: Bool) -> Interval {
+  whole(1).times_two_to(if is_tiny { -2 << far_top } else { 2 << far_top })
+}
+
+// Bounds e^x, or gives a stand-in for it.
+pub fn exponential(x: Signed, bits: Size) -> Interval {
+  if whole(1).times_two_to(far_top).is_at_most(x.magnitude) { return stand_in(x.is_negative) }
+
+  growth = positive_exponential(x.magnitude, bits)
   if x.is_negative { whole(1).over(growth) } else { growth }
 }
 

@@ -122,6 +122,14 @@ pub fn Interval.with_bits(take self, bits: Size) -> Interval {
   Interval { ..@at(@top() - bits), bits }
 }
 
+// Moves each bound outward by one in the last place that's kept.
+pub fn Interval.widened(self) -> Interval {
+  claim result.covers(self)
+
+  kept = @at(@top() - @bits)
+  Interval { ..kept, low: excess(kept.low, Nat.from_u64(1)), high: plus_one(kept.high) }
+}
+
 // Raises the lower bound, for a number that's known to be no less than one in the other interval.
 pub fn Interval.at_least(self, floor: Interval) -> Interval {
   claim every x: Fraction, y: Fraction {
@@ -193,6 +201,22 @@ pub fn Interval.times(self, other: Interval) -> Interval {
 }
 
 pub fn Interval.squared(self) -> Interval { @times(self) }
+
+// The bounds lose about as many bits as the count has.
+pub fn Interval.to_the(self, count: Size) -> Interval {
+  require count >= 1
+  decreases count
+  claim every x: Fraction {
+    if @holds(x) { result.holds(x.to_the(count)) }
+  } by {
+    big.exponents_add(x.numerator, count / 2, count / 2)
+    big.exponents_add(x.denominator, count / 2, count / 2)
+  }
+
+  if count == 1 { return copy self }
+  square = @to_the(count / 2).squared()
+  if count % 2 == 1 { square.times(self) } else { square }
+}
 
 pub fn Interval.over(self, divisor: Interval) -> Interval {
   claim every x: Fraction, y: Fraction {

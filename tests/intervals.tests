@@ -20,6 +20,7 @@ test "an operation's bounds hold its answer for each end of its operands" (seed:
     [low_root, high_root] = ends(a.square_root())
     for x in ends(a) {
       expect holds(a.at(b.exponent), x) and holds(a.with_bits(b.bits), x)
+      expect holds(a.widened(), x) and holds(a.to_the(5), x.times(x).times(x).times(x).times(x))
       expect low_root.times(low_root).compare(x) <= 0 <= high_root.times(high_root).compare(x)
       for y in ends(b) {
         expect holds(a.plus(b), x.plus(y))

@@ -49,6 +49,46 @@ test "other powers and their bounds agree with the model" (seed: u64) {
   expect_bounds(growth.power(dyadic(x), dyadic(y), y.is_negative, bits).signed(false), answer, bits)
 }
 
+test "small powers and their bounds agree with the model" (seed: u64) {
+  var rng = random.new(seed)
+  (precision, bits) = (random_precision(edit rng), rng.between(16, 300))
+  (x, halves) = (random_below(edit rng, 8).abs(), rng.between(1, 40) * [-1, 1][rng.below(2)])
+  var square = model.whole(1)
+  for _ in 0..halves.abs() {
+    square = if halves < 0 { square.over(fraction(x)) } else { square.times(fraction(x)) }
+  }
+
+  y = float(halves, -1)
+  for rounding in Rounding.all {
+    model.expect_rounded(x.pow(y, precision, rounding), :root(square), precision, rounding)
+  }
+
+  // Even a short answer has to be strictly between its bounds.
+  [low, high] = model.ends(growth.power(dyadic(x), dyadic(y), y.is_negative, bits))
+  expect low.times(low).compare(square) < 0 < high.times(high).compare(square)
+  expect high.minus(low).compare(low.times(model.power(2, 12 - bits))) <= 0
+}
+
+test "powers on both sides of the largest small exponent agree with the model" {
+  (x, y) = (float(1025, -10), float(each(131069..131075) * each(-1, 1), -1))
+  answer = reference.exp(fraction(y).times(reference.ln(fraction(x))))
+  expect_answer(answer, 100, rounding => x.pow(y, 100, rounding))
+  expect_bounds(growth.power(dyadic(x), dyadic(y), y.is_negative, 100).signed(false), answer, 100)
+}
+
+test "a small power of a huge or tiny base is in the range just when it should be" {
+  (edge, thousand) = (exponent_limit / 1024, float(1024))
+  expect dyadic(float(3, edge - 2).pow(thousand).value).top() == exponent_limit - 424
+  expect dyadic(float(3, -edge).pow(thousand.neg()).value).top() == exponent_limit - 1623
+
+  // The middle two are on either side of where a stand-in takes over.
+  far = each(edge + 2, 3 * edge / 2 - 3, 3 * edge / 2 + 3, exponent_limit - 2)
+  expect outcome(float(3, far).pow(thousand)) == ("inf", :rounded_up)
+  expect outcome(float(3, far).pow(thousand.neg())) == ("0", :rounded_down)
+  expect outcome(float(3, -far).pow(thousand)) == ("0", :rounded_down)
+  expect outcome(float(3, -far).pow(thousand.neg())) == ("inf", :rounded_up)
+}
+
 test "a power has the higher precision of its operands" {
   expect float(3, 0, 10).pow(float(1, -1, 20)).value.precision == 20
   expect float(3, 0, 30).pow(float(1, -1, 20)).value.precision == 30
