@@ -15,10 +15,12 @@ None.
 9. Pi and every exponential, logarithm, power and trigonometric call finishes, even on an exact answer or a tie. Its time and memory go by the precisions, however huge or tiny its operands are. Only a large angle, up to the limit, may cost more.
 10. The total of a list is its true total rounded once, so rules 1, 2, 4 and 5 hold for it, however its values cancel. The order of the list changes neither the result nor its note.
 11. A power whose exponent is 0.5, or a whole number from -1000 to 1000, takes under two seconds when its base and result have up to a million bits, even if its answer is very near a float or a tie.
+12. On ordinary operands at a million bits, each call of rule 9 takes under ten seconds.
 
 ## Other rules
 - There is no NaN. A call with no answer, such as 0 / 0 or the logarithm of -1, fails.
 - On ordinary operands, the calls of rule 9 take under a millisecond at 200 bits, and under five seconds at 100,000. An angle just inside the limit takes under ten seconds at 53 bits.
+- Such a call takes under thirty seconds to undo a million-bit result at 53 bits, though its answer is then a million bits from a float. So do the logarithm of a two-million-bit e, and a million decimal digits of the logarithm of 2 or the arctangent of 0.5.
 - The total of a million everyday values at 53 bits takes under a second.
 - The total of one value is that value at the result's precision, and the total of two is what adding them gives. Only the whole total can overflow or underflow, and never a part of it.
 - A call may take time and memory according to the precision that I ask for, even if its answer is short or out of range.
