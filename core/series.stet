@@ -1,8 +1,8 @@
 // The Taylor series of small arguments.
 
-part proofs/series
+part splitting, proofs/series
 
-import big { Nat }
+import big { Integer, Nat, power }
 import ./dyadic { Dyadic }
 import ./fractions { Fraction, LastTerm }
 import ./grains { two_to }
