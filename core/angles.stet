@@ -4,7 +4,7 @@ import big { Nat }
 import ./dyadic { Dyadic }
 import ./intervals { Interval, Signed, whole }
 import ./pi { pi }
-import ./series { Series }
+import ./pieces { cosine_from }
 
 pub fn sine(angle: Dyadic, bits: Size) -> Signed { reduced(angle, bits).sine() }
 
@@ -62,15 +62,12 @@ fn Reduced.sine(self) -> Signed {
 // sin 3x = sin x * (3 - 4 sin^2 x)
 fn small_sine(x: Interval) -> Interval {
   // Dividing by 3 twice does more than halving three times.
-  triplings = (2 * max(0, x.top() + series.depth(x.bits))).ceil_div(3)
+  triplings = (2 * max(0, x.top() + pieces.depth(:sine, x.bits))).ceil_div(3)
   divisor = Dyadic { mantissa: Nat.from_u64(3).pow(triplings), exponent: 0 }
-  var rise = Series.sine.sum(x.over(Interval.exactly(divisor, x.bits)))
+  var rise = pieces.sum(:sine, x.over(Interval.exactly(divisor, x.bits)))
   for _ in 0..triplings {
     rise = rise.times(whole(3).distance_to(rise.squared().times_two_to(2)))
   }
 
   rise
 }
-
-// For a tiny sine, this form gives an upper bound of exactly 1, which (1 - s)(1 + s) wouldn't.
-fn cosine_from(rise: Interval) -> Interval { whole(1).distance_to(rise.squared()).square_root() }

@@ -3,7 +3,7 @@
 import ./dyadic { Dyadic }
 import ./intervals { Interval, Signed, whole }
 import ./pi { pi }
-import ./series { Series }
+import ./pieces
 
 // The sine is at most 1.
 pub fn arcsine(sine: Dyadic, bits: Size) -> Interval {
@@ -42,10 +42,10 @@ fn arctangent(take slope: Interval, bits: Size) -> Interval {
 
   // tan(x / 2) = tan x / (1 + sqrt(1 + tan^2 x))
   var halvings = 0
-  while slope.top() > -series.depth(bits) {
+  while slope.top() > -pieces.depth(:arctangent, bits) {
     slope = slope.over(whole(1).plus(whole(1).plus(slope.squared()).square_root()))
     halvings += 1
   }
 
-  Series.arctangent.sum(slope).times_two_to(halvings)
+  pieces.sum(:arctangent, slope).times_two_to(halvings)
 }

@@ -49,10 +49,6 @@ fn Series.ratio(self, k: Int) -> (Int, Int) {
   }
 }
 
-// Callers first bring an argument below 2^-depth. That takes about one step for each bit of depth,
-// and leaves about bits / depth terms, so the two balance near the square root.
-pub fn depth(bits: Size) -> Int { bits.isqrt() / 4 + 2 }
-
 // Bounds the sum of all the terms, for an x below one half.
 pub fn Series.sum(self, x: Interval) -> Interval {
   require x.top() < 0

@@ -1,6 +1,9 @@
-import random { Rng }
+import big { Nat }
+import random
+import ../core/intervals { Interval }
+import ../core/pieces
 import ../core/series { Series }
-import ./model { Fraction, fraction, whole }
+import ./model { Fraction, ends, fraction, holds, whole }
 import ./reference { expect_bounds }
 import ./samples { dyadic, random_below }
 
@@ -19,5 +22,29 @@ test "a sum by binary splitting agrees with the model" (seed: u64) {
   for series in Series.all {
     bounds = series.split_sum(dyadic(x), bits)
     expect_bounds(bounds.signed(false), limit_of(series, fraction(x)), bits)
+  }
+}
+
+test "so does a sum in pieces" (seed: u64) {
+  var rng = random.new(seed)
+
+  // Few leading zeros make the most pieces.
+  var x = dyadic(random_below(edit rng, 300))
+  x.exponent -= x.top() + rng.between(1, 3)
+  argument = Interval.exactly(x, 1000)
+  for series in Series.all {
+    answer = limit_of(series, ends(argument)[0])
+    expect_bounds(pieces.sum_in_pieces(series, argument).signed(false), answer, 1000)
+  }
+}
+
+test "a sum in pieces holds the answers for both ends of a wide argument" (seed: u64) {
+  var rng = random.new(seed)
+  low = Nat.from_u64(u64(rng.below(1 << rng.below(60))))
+  high = low.add(Nat.from_u64(u64(1 + rng.below(1 << rng.below(60)))))
+  x = Interval { low, high, exponent: -high.bit_length() - 2, bits: 1000 }
+  for series in Series.all {
+    bounds = pieces.sum_in_pieces(series, x)
+    expect ends(x).all(end => holds(bounds, limit_of(series, end)))
   }
 }
