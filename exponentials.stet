@@ -27,7 +27,7 @@ pub fn Float.exp(
   :finite(x) = @magnitude else return zero_or_infinity(false, not @is_negative, result_bits)
   if x.is_zero() { return exact_one(false, result_bits) }
 
-  round_enclosed(result_bits, rounding, bits => {
+  round_enclosed(result_bits, rounding, @precision, bits => {
     growth.exponential(Interval.exactly(x, bits).signed(@is_negative), bits).signed(false)
   })
 }
@@ -60,7 +60,7 @@ pub fn Float.ln(
   :finite(x) = @magnitude else return exact_infinity(false, result_bits)
   if x.is_zero() { return exact_infinity(true, result_bits) }
   if @magnitude.versus_one() == 0 { return exact_zero(false, result_bits) }
-  round_enclosed(result_bits, rounding, bits => growth.logarithm(x, bits))
+  round_enclosed(result_bits, rounding, @precision, bits => growth.logarithm(x, bits))
 }
 
 // Returns this value to a power, which has to be whole if this is a finite negative number.
@@ -110,7 +110,7 @@ pub fn Float.pow(
       return round_once(is_negative, Truncated { kept }, result_bits, rounding)
     }
 
-    return round_enclosed(result_bits, rounding, bits => {
+    return round_enclosed(result_bits, rounding, max(@precision, power.precision), bits => {
       growth.power(x, y, power.is_negative, bits).signed(is_negative)
     })
   }

@@ -5,21 +5,26 @@ part of anyfloat
 // With this many spare bits, the first bounds nearly always do.
 const spare_bits = 64
 
-// `enclose` returns bounds that are about as many bits apart as it's asked for.
+// `enclose` returns bounds that are about as many bits apart as it's asked for. `operand_bits` is
+// the operands' highest precision, and only affects the speed.
 //
 // The answer has to lie strictly between them, and the loop would never end for one that's exact or
 // a tie. So callers deal with those first.
 fn round_enclosed(
   precision: Precision,
   rounding: Rounding,
+  operand_bits: Size,
   enclose: fn(Size) -> Signed,
 ) -> Rounded<Float> {
+  // An operand that's a rounded result of the inverse call, such as e for a logarithm, needs about
+  // this many. Doubling alone could overshoot that nearly twofold.
+  likely = operand_bits + spare_bits
   var bits = precision + spare_bits
   loop {
     if round_within(enclose(bits), precision, rounding) is some(rounded) { return rounded }
 
     // An operand that's one step from a short number often needs twice the precision.
-    bits *= 2
+    bits = if 2 * bits < likely <= 4 * bits { likely } else { 2 * bits }
   }
 }
 

@@ -21,7 +21,7 @@ pub fn Float.pi(precision: Precision, rounding: Rounding = :nearest_even) -> Rou
     is_rounded_within(result, false, bounds, precision, rounding)
   }
 
-  round_enclosed(precision, rounding, bits => pi(bits).signed(false))
+  round_enclosed(precision, rounding, 0, bits => pi(bits).signed(false))
 }
 
 // Returns the sine.
@@ -56,7 +56,12 @@ pub fn Float.sin(
 
   result_bits = precision else @precision
   if angle.is_zero() { return exact_zero(@is_negative, result_bits) }
-  round_enclosed(result_bits, rounding, bits => angles.sine(angle, bits).negated_if(@is_negative))
+  round_enclosed(
+    result_bits,
+    rounding,
+    @precision,
+    bits => angles.sine(angle, bits).negated_if(@is_negative),
+  )
 }
 
 // Returns the cosine.
@@ -85,7 +90,7 @@ pub fn Float.cos(
 
   result_bits = precision else @precision
   if angle.is_zero() { return exact_one(false, result_bits) }
-  round_enclosed(result_bits, rounding, bits => angles.cosine(angle, bits))
+  round_enclosed(result_bits, rounding, @precision, bits => angles.cosine(angle, bits))
 }
 
 // Returns the tangent.
@@ -123,6 +128,7 @@ pub fn Float.tan(
   round_enclosed(
     result_bits,
     rounding,
+    @precision,
     bits => angles.tangent(angle, bits).negated_if(@is_negative),
   )
 }
@@ -153,6 +159,7 @@ pub fn Float.asin(
   round_enclosed(
     result_bits,
     rounding,
+    @precision,
     bits => inverse_angles.arcsine(sine, bits).signed(@is_negative),
   )
 }
@@ -181,7 +188,7 @@ pub fn Float.acos(
 
   result_bits = precision else @precision
   if versus_one == 0 and not @is_negative { return exact_zero(false, result_bits) }
-  round_enclosed(result_bits, rounding, bits => {
+  round_enclosed(result_bits, rounding, @precision, bits => {
     inverse_angles.arccosine(@is_negative, cosine, bits).signed(false)
   })
 }
@@ -227,7 +234,7 @@ pub fn Float.atan2(
   (rise, run) = finite_direction(@magnitude, x.magnitude)
   if rise.is_zero() and not x.is_negative { return exact_zero(@is_negative, result_bits) }
 
-  round_enclosed(result_bits, rounding, bits => {
+  round_enclosed(result_bits, rounding, max(@precision, x.precision), bits => {
     across = Interval.exactly(run, bits).signed(x.is_negative)
     inverse_angles.angle_of(Interval.exactly(rise, bits), across, bits).signed(@is_negative)
   })
