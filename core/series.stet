@@ -1,6 +1,6 @@
 // The Taylor series of small arguments.
 
-part splitting, proofs/series
+part splitting, proofs/series, proofs/splitting
 
 import big { Integer, Nat, power }
 import ./dyadic { Dyadic }

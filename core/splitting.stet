@@ -11,11 +11,19 @@ spec fn Series.terms(self, x: Fraction, first: Int, last: Int) -> Terms {
   decreases last + 1 - first
 
   if first > last { return Terms { coefficient: 1, total: 0, denominator: 1 } }
-  (factor, later) = (@factor(x, first), @terms(x, first + 1, last))
+  @single(x, first).then(@terms(x, first + 1, last))
+}
+
+spec fn Series.single(self, x: Fraction, k: Int) -> Terms {
+  Fraction { numerator, denominator } = @factor(x, k)
+  Terms { coefficient: numerator, total: denominator, denominator }
+}
+
+spec fn Terms.then(self, later: Terms) -> Terms {
   Terms {
-    coefficient: factor.numerator * later.coefficient,
-    total: factor.denominator * later.denominator + factor.numerator * later.total,
-    denominator: factor.denominator * later.denominator,
+    coefficient: @coefficient * later.coefficient,
+    total: @total * later.denominator + @coefficient * later.total,
+    denominator: @denominator * later.denominator,
   }
 }
 
@@ -52,8 +60,32 @@ pub fn Series.split_sum(self, x: Dyadic, bits: Size) -> Interval {
   low = total.magnitude.checked_sub(error) else Nat.zero()
   numerator = Interval { low, high: total.magnitude.add(error), exponent: 0, bits }
   denominator = Interval.exactly(Dyadic { mantissa: divisor, exponent: shift }, bits)
+  argument = Interval.exactly(x, bits)
+  spec value = as_fraction(x)
+  spec terms = @terms(value, 1, count)
+  proof {
+    fraction_is_held(x, argument)
+    top_is_low(argument, value)
+    whole_is_held(terms.denominator, denominator)
+  }
+
+  prove every last: LastTerm {
+    scaled = terms.scaled(@rest(value, count + 1, last.number))
+    if last.number >= count {
+      numerator.holds(scaled)
+        and scaled.over(Fraction { numerator: terms.denominator }) == @rest(value, 1, last.number)
+    }
+  } by {
+    if last.number >= count {
+      @rest_splits(value, 1, count, last.number)
+      @rest_is_up_to_two(value, 1, last.number)
+      @rest_is_up_to_two(value, count + 1, last.number)
+      scaled_rest_is_held(numerator, terms, @rest(value, count + 1, last.number))
+    }
+  }
+
   rest = numerator.with_bits(bits).over(denominator.with_bits(bits))
-  if @is_odd { Interval.exactly(x, bits).times(rest) } else { rest }
+  if @is_odd { argument.times(rest) } else { rest }
 }
 
 fn Series.run(self, x: Dyadic, first: Size, last: Size) -> Run {
@@ -64,6 +96,11 @@ fn Series.run(self, x: Dyadic, first: Size, last: Size) -> Run {
   if first == last { return @term(x, first) }
   middle = (first + last) / 2
   (left, right) = (@run(x, first, middle), @run(x, middle + 1, last))
+  proof {
+    @terms_join(as_fraction(x), first, middle, last)
+    big.exponents_add(2, left.shift, right.shift)
+  }
+
   raised = left.total.mul((copy right.divisor).to_integer()).shl(right.shift)
   Run {
     coefficient: left.coefficient.mul(right.coefficient),
@@ -80,6 +117,7 @@ fn Series.term(self, x: Dyadic, k: Size) -> Run {
   (numerator, denominator) = @ratio(k)
   step = if @is_odd { x.mantissa.mul(x.mantissa) } else { x.mantissa }
   shift = if @is_odd { -2 * x.exponent } else { -x.exponent }
+  proof big.exponents_add(2, -x.exponent, -x.exponent)
   Run {
     coefficient: step.to_integer().mul_int(if @alternates { -numerator } else { numerator }),
     total: Integer.from_int(denominator).shl(shift),
