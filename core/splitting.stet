@@ -79,7 +79,6 @@ pub fn Series.split_sum(self, x: Dyadic, bits: Size) -> Interval {
     if last.number >= count {
       @rest_splits(value, 1, count, last.number)
       @rest_is_up_to_two(value, 1, last.number)
-      @rest_is_up_to_two(value, count + 1, last.number)
       scaled_rest_is_held(numerator, terms, @rest(value, count + 1, last.number))
     }
   }

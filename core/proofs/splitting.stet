@@ -7,11 +7,6 @@ proof fn Series.terms_join(self, x: Fraction, first: Int, middle: Int, last: Int
 
   if first > middle { return }
   @terms_join(x, first + 1, middle, last)
-  joins_regroup(@single(x, first), @terms(x, first + 1, middle), @terms(x, middle + 1, last))
-}
-
-proof fn joins_regroup(a: Terms, b: Terms, c: Terms) {
-  claim a.then(b.then(c)) == a.then(b).then(c)
 }
 
 // The rest from the first of some terms, given the rest after them.
@@ -29,11 +24,6 @@ proof fn Series.rest_splits(self, x: Fraction, first: Int, middle: Int, last: In
 
   if first > middle { return }
   @rest_splits(x, first + 1, middle, last)
-  rests_regroup(@single(x, first), @terms(x, first + 1, middle), @rest(x, middle + 1, last))
-}
-
-proof fn rests_regroup(a: Terms, b: Terms, rest: Fraction) {
-  claim a.before(b.before(rest)) == a.then(b).before(rest)
 }
 
 proof fn fraction_is_held(x: Dyadic, bounds: Interval) {
@@ -69,6 +59,5 @@ proof fn scaled_rest_is_held(bounds: Interval, terms: Terms, rest: Fraction) {
 
   claim bounds.holds(scaled)
 
-  mul_monotonic(rest.numerator, 2 * rest.denominator, max(terms.coefficient, -terms.coefficient))
   intervals.whole_bounds_hold(bounds, scaled)
 }
