@@ -105,6 +105,11 @@ def hard_operands(operation, precision):
         halvings, root = random.randint(0, 3), whole(random.getrandbits(precision // 3 + 2))
         base = apply("pow", 8 * root.precision, root, whole(1 << halvings))
         return [base, apply("div", 4, whole(random.randint(-5, 9)), whole(1 << halvings))]
+    if operation == "pow" and random.random() < 0.5:
+        halves = random.choice([-1, 1]) * random.randint(1, 1 << random.randint(0, 18))
+        size = apply("abs", answer.precision, answer)
+        base = apply("pow", bits, size, apply("div", bits + 64, whole(2), whole(halves)))
+        return [base, apply("div", 20, whole(halves), whole(2))]
     if operation == "pow":
         base = apply("abs", random_precision(), random_operand(has_specials=False))
         return [base, apply("div", bits, *(apply("log", bits, x) for x in (answer, base)))]
@@ -123,10 +128,10 @@ def random_list():
     return random.sample(values, len(values))
 
 
-def random_call():
+def random_call(operations, precision):
     """Returns a line for the driver, and MPFR's answer to it."""
-    operation = random.choice([*OPERATIONS, "parse", "to_decimal", "to_f64", "total"])
-    result, direction = Number(random_precision()), random.randrange(len(DIRECTIONS))
+    operation = random.choice(operations)
+    result, direction = Number(precision), random.randrange(len(DIRECTIONS))
     start = f"{operation} {result.precision} {DIRECTIONS[direction]}"
     if operation == "parse":
         last_ten = 347063955532709821  # The first power of ten above 2^LIMIT.
@@ -169,14 +174,19 @@ def random_call():
 
 def main(count=63_000, seed=1):
     random.seed(seed)
-    calls = [random_call() for _ in range(count)]
+    operations = [*OPERATIONS, "parse", "to_decimal", "to_f64", "total"]
+    calls = [random_call(operations, random_precision()) for _ in range(count)]
+
+    # From 4,000 bits up, series are summed in pieces.
+    for _ in range(count // 40):
+        calls.append(random_call([*INVERSES, "pow", "atan2"], random.randint(3800, 20_000)))
     subprocess.run(["stet", "build", "tools/driver.stet", "-o", "tmp/driver"], check=True)
     lines = "".join(line + "\n" for line, _ in calls)
     answers = subprocess.check_output(["tmp/driver"], input=lines, text=True).splitlines()
     wrong = [(*call, got) for call, got in zip(calls, answers, strict=True) if got != call[1]]
     for line, expected, got in wrong[:5]:
         print(f"{line}\n  MPFR:     {expected}\n  anyfloat: {got}")
-    print(f"{len(wrong)} of {count} answers differ from MPFR's")
+    print(f"{len(wrong)} of {len(calls)} answers differ from MPFR's")
     return 1 if wrong else 0
 
 
@@ -186,6 +196,7 @@ if library is None:
         skip.write("MPFR isn't installed\n")
     sys.exit(0)
 
+sys.set_int_max_str_digits(0)
 mpfr = ctypes.CDLL(library)
 mpfr.mpfr_get_d.restype = c_double
 mpfr.mpfr_set_emin(c_long(1 - LIMIT))
