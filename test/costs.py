@@ -98,17 +98,23 @@ class Costs(unittest.TestCase):
                 self.assertLess(seconds, 1)
 
     def test_huge_and_tiny_operands_cost_no_more(self):
+        self.check_extremes(200, most_work=2_000_000, most_heap=2000)
+
+    def test_nor_do_they_when_series_are_summed_in_pieces(self):
+        self.check_extremes(5000, most_work=60_000_000, most_heap=40_000)
+
+    def check_extremes(self, bits, most_work, most_heap):
         # A power of two is the likeliest to give an answer that's just beside a float.
         for digits, length in [(1, 1), (2**53 - 1, 53)]:
             mantissa = f"Integer.from_int({digits})"
-            made = f"Float.from_parts({mantissa}, each{EXTREMES} - {length}, 200).value"
+            made = f"Float.from_parts({mantissa}, each{EXTREMES} - {length}, {bits}).value"
             for call in EXTREME_CALLS:
                 with self.subTest(f"{call} with {length} bits set"):
                     work, heap = costs(f"x = {made}; y = {made}; _ = {call}; true")
 
                     # A unit of work is about a nanosecond.
-                    self.assertLess(work, 2_000_000)
-                    self.assertLess(heap, 2000)
+                    self.assertLess(work, most_work)
+                    self.assertLess(heap, most_heap)
 
 
 sys.set_int_max_str_digits(0)
