@@ -20,7 +20,7 @@ None.
 ## Other rules
 - There is no NaN. A call with no answer, such as 0 / 0 or the logarithm of -1, fails.
 - On ordinary operands, the calls of rule 9 take under a millisecond at 200 bits, and under five seconds at 100,000. An angle just inside the limit takes under ten seconds at 53 bits.
-- Such a call takes under thirty seconds to undo a million-bit result at 53 bits, though its answer is then a million bits from a float. So do the logarithm of a two-million-bit e, and a million decimal digits of the logarithm of 2 or the arctangent of 0.5.
+- Each of those calls takes under thirty seconds to undo a million-bit result at 53 bits, though its answer is then a million bits from a float. So do the logarithm of a two-million-bit e, and a million decimal digits of the logarithm of 2 or the arctangent of 0.5.
 - The total of a million everyday values at 53 bits takes under a second.
 - The total of one value is that value at the result's precision, and the total of two is what adding them gives. Only the whole total can overflow or underflow, and never a part of it.
 - A call may take time and memory according to the precision that I ask for, even if its answer is short or out of range.

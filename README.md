@@ -57,8 +57,39 @@ A call that may round returns a `Rounded { value, accuracy }`. The accuracy is `
 - `sin`, `cos` and `tan` answer for every angle whose magnitude is below 2^1048576, which is 2^`angle_limit`. They refuse finite ones from there up with `AngleTooLarge`, which you can catch apart from `Undefined`.
 - A power that fits is exact, even with a negative or fractional exponent. A finite negative number takes whole powers of any size, and infinite ones.
 - A Float has no `==`. Use `compare`, which returns -1, 0 or 1.
-- At 200 bits, a sum or a product takes under 0.1 µs, a quotient about 0.15 µs and a root about 0.6 µs. At a million bits, a product takes about 3 ms and a root 35 ms. An exponential, a logarithm, a power or an angle takes 20 to 60 µs at 200 bits, and up to about a second at 100,000. tools/bench.stet measures these.
-- Those calls work with more bits when an answer is very near a float or a tie. At 100,000 bits, the float after 3 to the power 2 takes 4 to 6 s. An angle just inside the limit takes about half a second at 53 bits.
+
+## How long calls take
+tools/bench.stet measured these on one core of an AMD EPYC, with operands as long as the result. A slower or busier machine can take two or three times as long.
+
+| Call | 200 bits | 100,000 bits | A million bits | A million digits (3,321,929 bits) |
+|-|-|-|-|-|
+| `add` | 35 ns | 1.2 µs | 14 µs | 50 µs |
+| `mul` | 40 ns | 0.2 ms | 1.2 ms | 5 ms |
+| `div` | 80 ns | 0.4 ms | 11 ms | 45 ms |
+| `sqrt` | 0.3 µs | 0.7 ms | 19 ms | 80 ms |
+| `pi` | 2.6 µs | 6 ms | 0.15 s | 0.6 s |
+| `exp` | 13 µs | 22 ms | 0.4 s | 1.7 s |
+| `ln` | 11 µs | 35 ms | 0.9 s | 4.1 s |
+| `pow`, to the power 0.5 or -1000 | 1 µs | 2 to 4 ms | 40 ms | 0.2 s |
+| `pow`, with a long exponent | 27 µs | 58 ms | 1.3 s | 5.8 s |
+| `sin`, and likewise `cos` and `tan` | 10 µs | 57 ms | 1.2 s | 6.0 s |
+| `asin` or `atan2`, and likewise `acos` and `atan` | 13 µs | 45 ms | 1.1 s | 5.1 s |
+
+A call works with more bits when its answer is very near a float or a tie, as it is when you undo a long result to check it. It then takes time by how near that is, even if you ask for few bits. These have a 53-bit result, and an operand as long as the column says:
+
+| Call | 200 bits | 100,000 bits | A million bits | A million digits |
+|-|-|-|-|-|
+| A root, to the power 2 | 0.4 µs | 0.3 ms | 5 ms | 16 ms |
+| `exp` of a logarithm | 21 µs | 26 ms | 0.6 s | 2.4 s |
+| `ln` of an exponential | 15 µs | 43 ms | 1.5 s | 5.6 s |
+| `sin` of an arcsine | 10 µs | 60 ms | 1.7 s | 7.1 s |
+| `atan` of a tangent | 20 µs | 53 ms | 1.7 s | 6.5 s |
+| The float after 16, to the power 0.25 | 44 µs | 70 ms | 2.1 s | 7.8 s |
+
+- A power is quickest when its exponent is a multiple of 0.5, and between -65,536 and 65,536. Any other takes a logarithm and an exponential, unless its answer is exact or a tie.
+- An operand that's one step from a short number can need twice the result's bits, which takes about three times as long.
+- At a million bits, the logarithm of the largest or the smallest value takes about 3 s, and so can a power of it.
+- An angle just inside the limit takes about 0.2 s at 53 bits.
 
 ## What's proved
 The proofs rely on the claims of Stet's `big` package, and of its sort. "Rounded once" is defined in meaning.stet for a Float, in machine.stet for an F64 or an Int, and in core/digits.stet for decimal digits. Each rule says what a call gives if it finishes. Only `total` has a proof that it always does.
@@ -78,7 +109,7 @@ The proofs rely on the claims of Stet's `big` package, and of its sort. "Rounded
 - The result is what every number strictly between those bounds rounds to, at your precision and in your direction, and its note is true of them all. That the true answer is one of those numbers is only tested.
 - Each call fails just where IEEE 754 gives a NaN or an angle is past the limit, with the failure that names the cause. Where IEEE 754 gives an exact zero, one or infinity for a special operand, so does the call, with the right sign.
 - A power is negative just when its base is and its exponent is odd. When `pow` works out an answer in full, that's the true power, and it's rounded once.
-- The bounds on a sum, a difference, a product, a quotient or a root hold its true value (core/intervals.stet). The bounds on each series hold all of its partial sums from some term on, and so its limit (core/series.stet and core/pi.stet).
+- The bounds on a sum, a difference, a product, a whole power, a quotient or a root hold its true value (core/intervals.stet). The bounds on each series hold all of its partial sums from some term on, and so its limit (core/series.stet, core/splitting.stet and core/pi.stet). From 4,000 bits up, an argument is split into pieces, and that's proved of each piece's series.
 
 **Checked on every call.** Some of those proofs rest on a check, which would panic rather than give a wrong answer:
 - `sqrt`, and every other call that takes a root on the way, checks the integer root that it gets from `big`.
@@ -86,9 +117,9 @@ The proofs rely on the claims of Stet's `big` package, and of its sort. "Rounded
 - `"{x}"` checks that its digits are exact, or inside the interval that rounds to x. Given that, `parse` is proved to read the text back as x.
 
 **Only tested:**
-- That the true value of pi, an exponential, a logarithm, a power or an angle is between its bounds. That covers the choice of each series, the identities that lead from it to the answer, the sign of a logarithm, sine, cosine or tangent, and the shortcut for an answer far outside the range. The tests compare both the results and the bounds themselves with a slow model (tests/reference.tests), and the results with MPFR, on answers up to 1,500 bits from a float or a tie.
+- That the true value of pi, an exponential, a logarithm, a power or an angle is between its bounds. That covers the choice of each series, the identities that lead from it to the answer or join its pieces, how a small power is made of a root, a whole power and a quotient, the sign of a logarithm, sine, cosine or tangent, and the shortcut for an answer far outside the range. The tests compare both the results and the bounds themselves with a slow model (tests/reference.tests), and the results with MPFR, at up to 20,000 bits and on answers up to 1,500 bits from a float or a tie. At a million bits, they check that the exponential, the logarithm and the calls on one angle undo each other.
 - That those calls always finish and don't panic, which needs `pow` to find every answer that's exact or a tie.
-- Their time and memory. test/costs.py measures ordinary operands at 200 and 100,000 bits, angles just inside the limit, and exponents from one end of the range to the other.
+- Their time and memory. test/costs.py measures ordinary operands at 200 and 100,000 bits, angles just inside the limit, and exponents from one end of the range to the other. At a million bits and more, test/million_bits.py, test/long_powers.py, test/near_floats.py and test/long_calls.py hold the calls to the times in NOTES.md.
 - That the arithmetic and the conversions always finish, and that `parse`, `to_decimal` and `"{x}"` don't panic.
 - That `"{x}"` is the shortest such text, and the nearest of those, and which layout a text has. The smallest magnitude is an exception: it prints with all the digits that its precision calls for, though a shorter text would underflow to it.
 - The bytes that a sum or a multiply-add really takes, which would also show a list that's built and never used. test/memory.py measures them at gaps from 0 to 2^59.
