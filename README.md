@@ -39,7 +39,7 @@ A call that may round returns a `Rounded { value, accuracy }`. The accuracy is `
 |-|-|
 | Make a value | `Float.parse(text, bits)`, `from_int(n, bits)`, `from_f64(x)`, `from_parts(mantissa, exponent, bits)`, `zero(bits)`, `infinity(bits)`, `pi(bits)` |
 | Change its precision | `x.with_precision(bits)` |
-| Calculate | `x.add(y)`, `sub(y)`, `mul(y)`, `div(y)`, `sqrt()`, and `mul_add(y, z)` for x * y + z |
+| Calculate | `x.add(y)`, `sub(y)`, `mul(y)`, `div(y)`, `sqrt()` for the square root, and `mul_add(y, z)` for x * y + z |
 | Add up a list | `Float.total(values)` |
 | Take a remainder | `x.rem(y)` as C's `fmod` does, or `rem_nearest(y)` as IEEE 754 does |
 | Take a power or a logarithm | `x.exp()`, `ln()`, `pow(y)` |
@@ -50,12 +50,14 @@ A call that may round returns a `Rounded { value, accuracy }`. The accuracy is `
 | Convert it | `x.to_decimal(digits)`, `to_f64()`, `to_int()`, and `"{x}"` for the shortest text that reads back at its precision |
 
 - A precision is from 1 to 2^40 bits, memory allowing. Finite magnitudes other than zero are from 2^-(2^60) to just under 2^(2^60). An answer outside that range is rounded in your direction too, to an infinity, a zero or the last value inside it.
-- A call may take time and memory according to the precision that you ask for, even if its answer is short or out of range. Parsing "1.5" at a billion bits takes 125 MB.
+- A call may take time and memory according to the precision that you ask for, even if its answer is short or out of range. Parsing "1.5" at a billion bits takes 125 MB. A result that you keep holds only the memory that its own precision needs, however long its operands or its text were.
 - Infinities and signed zeros follow IEEE 754, but there's no NaN. A call such as 0 / 0, the logarithm of -1 or the sine of an infinity fails with `Undefined`, and `parse` fails with `InvalidNumber`.
 - A total has the highest precision in its list unless you choose one, and the list's order doesn't matter. That of an empty list is +0, with 1 bit by default. Zeros that all have one sign keep it, and any other total of exactly zero is +0, or -0 toward negative. A list with infinities of both signs fails, as infinity minus infinity does.
 - A million values of 53 bits take 0.1 to 0.25 s to total, however far apart they are. The call works on a copy of them.
 - `sin`, `cos` and `tan` answer for every angle whose magnitude is below 2^1048576, which is 2^`angle_limit`. They refuse finite ones from there up with `AngleTooLarge`, which you can catch apart from `Undefined`.
 - A power that fits is exact, even with a negative or fractional exponent. A finite negative number takes whole powers of any size, and infinite ones.
+- `from_f64` fails for a NaN, and `to_int` gives none for an infinity or a value that doesn't fit.
+- The smallest value prints with all the digits that its precision calls for, as if the range went on below it, though fewer digits might round up to it.
 - A Float has no `==`. Use `compare`, which returns -1, 0 or 1.
 
 ## How long calls take
@@ -121,7 +123,7 @@ The proofs rely on the claims of Stet's `big` package, and of its sort. "Rounded
 - That those calls always finish and don't panic, which needs `pow` to find every answer that's exact or a tie.
 - Their time and memory. test/costs.py measures ordinary operands at 200 and 100,000 bits, angles just inside the limit, and exponents from one end of the range to the other. At a million bits and more, test/million_bits.py, test/long_powers.py, test/near_floats.py and test/long_calls.py hold the calls to the times in NOTES.md.
 - That the arithmetic and the conversions always finish, and that `parse`, `to_decimal` and `"{x}"` don't panic.
-- That `"{x}"` is the shortest such text, and the nearest of those, and which layout a text has. The smallest magnitude is an exception: it prints with all the digits that its precision calls for, though a shorter text would underflow to it.
+- That `"{x}"` is the shortest such text, and the nearest of those, and which layout a text has. The smallest magnitude is the exception that's described above.
 - The bytes that a sum or a multiply-add really takes, which would also show a list that's built and never used. test/memory.py measures them at gaps from 0 to 2^59.
 - A total's time and memory, and that its shifts pass their checks. `big` limits a shift to 2^56 places, and reaching that should take a list of petabytes. test/costs.py times lists of a million values, and test/memory.py measures totals across those same gaps.
 - That a result holds only the memory that its own precision needs. test/kept_results.py measures that for every call that rounds to a Float.
