@@ -5,6 +5,13 @@ import ./model { fraction }
 import ./reference { expect_answer, expect_bounds }
 import ./samples { dyadic, float, huge, outcome, random_below, random_precision, shown, tiny }
 
+test "the sine, cosine and tangent of an angle in the fourth quadrant" {
+  angle = float(5, 0, 53)
+  expect shown(angle.sin()) == "-0.9589242746631385 rounded_up"
+  expect shown(angle.cos()) == "0.28366218546322625 rounded_down"
+  expect shown(angle.tan()) == "-3.380515006246586 rounded_down"
+}
+
 test "a large angle loses no bits" {
   angle = Float.parse("1e22", 53).value
   expect shown(angle.sin()) == "-0.8522008497671888 rounded_up"

@@ -1,10 +1,12 @@
-import anyfloat { Float, Rounding, exponent_limit }
+import anyfloat { Accuracy, Float, Rounding, exponent_limit }
 import random
 import ../core/intervals { Interval }
 import ../core/inverse_angles
 import ./model { fraction, whole }
 import ./reference { expect_answer, expect_bounds }
-import ./samples { dyadic, float, huge, outcome, random_below, random_precision, shown, tiny }
+import ./samples {
+  dyadic, float, huge, outcome, random_below, random_precision, shown, spelled, tiny,
+}
 
 test "some familiar angles" {
   expect shown(float(1, -1).asin(53)) == "0.5235987755982989 rounded_up"
@@ -14,6 +16,20 @@ test "some familiar angles" {
   expect shown(float(1).atan2(float(-1), 53)) == "2.356194490192345 rounded_down"
   expect shown(Float.zero(53).neg().atan2(float(-1), 53)) == "-3.141592653589793 rounded_up"
   expect shown(Float.infinity(53).atan()) == "1.5707963267948966 rounded_down"
+}
+
+// With its 64 spare bits, a result of 3,936 bits is the first whose series is summed in pieces.
+test "the arccosine of -1 and four arctangents of 1 are pi, on both sides of where pieces begin" {
+  (bits, note) = each((3935, Accuracy.rounded_up), (3936, :rounded_down), (4000, :rounded_up))
+  (pi, arctangent) = (Float.pi(bits), float(1, 0, 53).atan(bits))
+  expect pi.accuracy == note and arctangent.accuracy == note
+  expect outcome(float(-1, 0, 53).acos(bits)) == outcome(pi)
+  expect outcome(arctangent.value.mul(float(4), bits)) == (spelled(pi.value), :exact)
+}
+
+test "the angle of a point at infinity has the higher precision of its coordinates" {
+  angle = Float.infinity(10).neg().atan2(Float.infinity(24).neg())
+  expect (shown(angle), angle.value.precision) == ("-2.3561945 rounded_down", 24)
 }
 
 test "arcsines, arccosines and their bounds agree with the model, even beside 1" (seed: u64) {

@@ -24,6 +24,16 @@ test "a tie is broken as chosen" {
   expect shown(float(25).pow(float(3, -1), 6, :nearest_away)) == "126 rounded_up"
 }
 
+test "a small negative power is rounded in the chosen direction" {
+  (base, power) = (float(-3, -1, 53), float(-3, 0, 53))
+  expect shown(base.pow(power)) == "-0.2962962962962963 rounded_up"
+  expect shown(base.pow(power, rounding: :toward_negative)) == "-0.29629629629629634 rounded_down"
+
+  (two, minus_half) = (float(2, 0, 53), float(-1, -1, 53))
+  expect shown(two.pow(minus_half)) == "0.7071067811865476 rounded_up"
+  expect shown(two.pow(minus_half, rounding: :toward_zero)) == "0.7071067811865475 rounded_down"
+}
+
 // The precisions lie on both sides of the answer's length, where the exact path ends.
 test "every small power whose answer is a fraction agrees with the model" {
   (mantissa, halvings) = (each(1, 3, 5, 7, 15, 17), each(0..3))

@@ -103,6 +103,10 @@ test "at 53 bits, the digits are those of an F64" (bits: u64) {
   expect value_of("{Float.from_f64(number).value}").compare(value_of("{number}")) == 0
 }
 
+test "the smallest value prints with all the digits that its precision calls for" {
+  expect "{float(1, -exponent_limit, 53)}" == "1.7079629738952055e-347063955532709821"
+}
+
 test "the smallest and largest values read back" {
   bits = each(1, 2, 62)
   for x in [float(1, -exponent_limit, bits), float((1 << bits) - 1, exponent_limit - bits, bits)] {

@@ -1,4 +1,4 @@
-import anyfloat { Float, Precision, Rounding, exponent_limit }
+import anyfloat { Float, Precision, Rounding, Undefined, exponent_limit }
 import random
 import ./model { Fraction, expect_rounded, fraction, whole }
 import ./samples { float, outcome, random_float, random_precision, small_floats }
@@ -56,4 +56,11 @@ test "remainders with zeros and infinities follow IEEE 754" {
   expect outcome(float(7).rem_nearest(infinity, 2, :toward_zero)) == ("3p1", :rounded_down)
   expect infinity.rem(float(3)) fails :remainder_of_infinity
   expect infinity.rem_nearest(infinity) fails :remainder_of_infinity
+}
+
+test "an infinity has no remainder, even by zero" {
+  (infinity, zero) = (each(Float.infinity(53), Float.infinity(53).neg()), Float.zero(53))
+  expect infinity.rem(zero) fails :remainder_of_infinity
+  expect infinity.rem_nearest(zero) fails :remainder_of_infinity
+  expect "{Undefined.remainder_of_infinity}" == "an infinity has no remainder"
 }
