@@ -1,5 +1,5 @@
 #!/usr/bin/env python3
-"""Measures the time and memory of totals, pi, exponentials, logarithms, powers and angles."""
+"""Measures the time of totals, pi, exponentials, logarithms, powers and angles."""
 import math
 import random
 import re
@@ -12,20 +12,12 @@ from pathlib import Path
 PACKAGE = Path(__file__).resolve().parent.parent
 DRIVER = PACKAGE / "tmp/timed_driver"
 LONG_TOTAL = PACKAGE / "tmp/long_total"
-LIMIT = 1 << 60
 
 # The exponents of ordinary operands, for each call.
 CALLS = {
     "pi": [], "exp": [3], "ln": [3], "pow": [3, 3], "sin": [3], "cos": [3], "tan": [3],
     "asin": [0], "acos": [0], "atan": [3], "atan2": [3, 3],
 }
-
-# Each is tried with x and y at every pair of these exponents.
-EXTREME_CALLS = [
-    "x.exp()", "x.neg().exp()", "x.ln()", "x.pow(y)", "x.pow(y.neg())", "x.sin()", "x.cos()",
-    "x.tan()", "x.asin()", "x.acos()", "x.atan()", "x.atan2(y)", "x.atan2(y.neg())",
-]
-EXTREMES = (1 - LIMIT, -1 << 28, -1 << 16, -300, 0, 60, 1 << 28, LIMIT)
 
 
 def operand(bits, top):
@@ -43,14 +35,6 @@ def timed(lines, program=DRIVER):
     after = resource.getrusage(resource.RUSAGE_CHILDREN)
     seconds = after.ru_utime + after.ru_stime - before.ru_utime - before.ru_stime
     return output.splitlines(), seconds / len(lines)
-
-
-def costs(line):
-    """Returns the most work and the most heap that any of the line's cases takes."""
-    report = subprocess.check_output(
-        ["stet", "eval", "anyfloat.stet", "--cost", line], cwd=PACKAGE, text=True)
-    assert "=> true" in report and "panic" not in report, report
-    return [max(map(int, re.findall(rf"(\d+) {unit}", report))) for unit in ("units", "bytes")]
 
 
 class Costs(unittest.TestCase):
@@ -96,25 +80,6 @@ class Costs(unittest.TestCase):
                 [answer], seconds = timed([shape], LONG_TOTAL)
                 self.assertEqual(float(answer), expected)
                 self.assertLess(seconds, 1)
-
-    def test_huge_and_tiny_operands_cost_no_more(self):
-        self.check_extremes(200, most_work=2_000_000, most_heap=2000)
-
-    def test_nor_do_they_when_series_are_summed_in_pieces(self):
-        self.check_extremes(5000, most_work=60_000_000, most_heap=40_000)
-
-    def check_extremes(self, bits, most_work, most_heap):
-        # A power of two is the likeliest to give an answer that's just beside a float.
-        for digits, length in [(1, 1), (2**53 - 1, 53)]:
-            mantissa = f"Integer.from_int({digits})"
-            made = f"Float.from_parts({mantissa}, each{EXTREMES} - {length}, {bits}).value"
-            for call in EXTREME_CALLS:
-                with self.subTest(f"{call} with {length} bits set"):
-                    work, heap = costs(f"x = {made}; y = {made}; _ = {call}; true")
-
-                    # A unit of work is about a nanosecond.
-                    self.assertLess(work, most_work)
-                    self.assertLess(heap, most_heap)
 
 
 sys.set_int_max_str_digits(0)

@@ -1,10 +1,10 @@
 #!/usr/bin/env python3
 """Checks that each call of NOTES.md's rule 9 takes under ten seconds at a million bits."""
 import random
-import re
 import unittest
 
-from stopwatch import MILLION, PACKAGE, Stopwatch, double, random_operand
+from stopwatch import MILLION, Stopwatch, random_operand
+from support.package import public_calls
 
 # The exponents of ordinary operands, for each call.
 CALLS = {
@@ -21,9 +21,8 @@ class MillionBits(unittest.TestCase):
                 self.assertIn("rounded", note)
 
     def test_no_call_is_left_out(self):
-        source = (PACKAGE / "exponentials.stet").read_text()
-        source += (PACKAGE / "trigonometry.stet").read_text()
-        self.assertEqual(set(re.findall(r"(?m)^pub fn Float\.(\w+)", source)), set(CALLS))
+        public = public_calls("exponentials.stet") | public_calls("trigonometry.stet")
+        self.assertEqual(public, set(CALLS))
 
 
 watch = Stopwatch("million_bit_driver")

@@ -9,7 +9,7 @@ import tempfile
 import unittest
 from pathlib import Path
 
-PACKAGE = Path(__file__).resolve().parent.parent
+from support.package import PACKAGE, calls_in, public_calls
 
 CAUGHT_FAILURES = """\
 import my/anyfloat { Float }
@@ -107,10 +107,8 @@ class NewProject(unittest.TestCase):
             "the angle is too large: its magnitude has to be below 2^1048576",
         ])
 
-    def test_no_call_is_left_out(self):
-        source = "".join(path.read_text() for path in PACKAGE.glob("*.stet"))
-        public = set(re.findall(r"^pub (?:inline )?fn (?:\w+\.)?(\w+)", source, re.MULTILINE))
-        called = set(re.findall(r"\.(\w+)\(", (PACKAGE / "tools/every_call.stet").read_text()))
+    def test_every_public_call_is_tried(self):
+        public, called = public_calls(), calls_in((PACKAGE / "tools/every_call.stet").read_text())
         self.assertIn("mul_add", public)
         self.assertEqual(public - called, set())
 

@@ -3,12 +3,11 @@
 
 No claim can see a list's spare capacity, and it changes no answer.
 """
-import re
-import subprocess
 import unittest
-from pathlib import Path
 
-PACKAGE = Path(__file__).resolve().parent.parent
+from support.cost_report import measure
+from support.package import calls_in, public_calls
+
 COPIES = 8
 
 # What a result may hold beyond its own bits, including its place in the list that keeps it.
@@ -51,19 +50,14 @@ CALLS = [
 
 # Without the ballast, the peak might come while the operands are made, and hide the results.
 KEEP = ("ballast = List.filled(1 << 20, u8(1)); "
-        "results = List.filled_by(each({few}, {many}), _ => {call}); ballast.size > results.size\n")
+        "results = List.filled_by(each({few}, {many}), _ => {call}); ballast.size > results.size")
 
 
 def held_bytes(calls):
     """Returns how much the peak of the heap grows for each further result that's kept."""
     lines = [KEEP.format(few=COPIES, many=2 * COPIES, call=call) for call in calls]
-    report = subprocess.check_output(
-        ["stet", "eval", "anyfloat.stet", "--cost", "--for", "5m"],
-        input=OPERANDS + "".join(lines), cwd=PACKAGE, text=True)
-    assert report.count("=> true (all 2 cases)") == len(calls), report
-    few, many = (re.findall(rf"cost for {count}: .* (\d+) bytes of heap", report)
-                 for count in (COPIES, 2 * COPIES))
-    return {call: (int(b) - int(a)) // COPIES for call, a, b in zip(calls, few, many, strict=True)}
+    costs = measure(lines, setup=OPERANDS.splitlines())
+    return {call: (many.heap - few.heap) // COPIES for call, (few, many) in zip(calls, costs)}
 
 
 class KeptResults(unittest.TestCase):
@@ -73,11 +67,10 @@ class KeptResults(unittest.TestCase):
                 with self.subTest(call):
                     self.assertLessEqual(held, bits // 8 + SPARE_BYTES)
 
-    def test_no_call_is_left_out(self):
-        source = "".join(path.read_text() for path in PACKAGE.glob("*.stet"))
-        public = set(re.findall(r"(?m)^pub fn Float\.(\w+)[^{]*-> Rounded<Float>", source))
+    def test_every_call_that_rounds_to_a_float_is_measured(self):
+        public = public_calls(returning="Rounded<Float>")
         self.assertIn("mul_add", public)
-        self.assertEqual(public - set(re.findall(r"\.(\w+)\(", " ".join(CALLS))), set())
+        self.assertEqual(public - calls_in(" ".join(CALLS)), set())
 
 
 unittest.main()

@@ -4,9 +4,7 @@
 The claims bound the numbers that a sum works on, but not each allocation. A sum that filled one of
 the middle gaps would still give the right answer, so no test of answers would notice.
 """
-import re
-import subprocess
-from pathlib import Path
+from support.cost_report import measure
 
 CALLS = ["far.add(near)", "near.add(far)", "far.sub(near)", "near.sub(far)",
          "near.mul_add(near.neg(), far)", "far.mul_add(near, near)", "near.mul_add(far, near)",
@@ -31,11 +29,8 @@ def peak_bytes(call, bits):
         f"far = Float.from_parts(ones, gap, {bits}).value",
         f"{call}.value.precision == {bits}",
     ])
-    report = subprocess.check_output(
-        ["stet", "eval", "anyfloat.stet", "--cost", line],
-        cwd=Path(__file__).resolve().parent.parent, text=True)
-    assert f"=> true (all {len(GAPS)} cases)" in report, report
-    return [int(peak) for peak in re.findall(r"(\d+) bytes of heap", report)]
+    [costs] = measure([line])
+    return [cost.heap for cost in costs]
 
 
 for call in CALLS:
