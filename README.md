@@ -121,11 +121,11 @@ The proofs rely on the claims of Stet's `big` package, and of its sort. "Rounded
 **Only tested:**
 - That the true value of pi, an exponential, a logarithm, a power or an angle is between its bounds. That covers the choice of each series, the identities that lead from it to the answer or join its pieces, how a small power is made of a root, a whole power and a quotient, the sign of a logarithm, sine, cosine or tangent, and the shortcut for an answer far outside the range. The tests compare both the results and the bounds themselves with a slow model (tests/reference.tests), and the results with MPFR, at up to 20,000 bits and on answers up to 1,500 bits from a float or a tie. At a million bits, they check that the exponential, the logarithm and the calls on one angle undo each other.
 - That those calls always finish and don't panic, which needs `pow` to find every answer that's exact or a tie.
-- Their time and memory. test/costs.py measures ordinary operands at 200 and 100,000 bits and angles just inside the limit, and test/cost_of_extreme_operands.py measures exponents from one end of the range to the other. At a million bits and more, test/million_bits.py, test/long_powers.py, test/near_floats.py and test/long_calls.py hold the calls to the times in NOTES.md.
+- Their time and memory. The scripts test/time_*.py hold the calls to the times in NOTES.md, and test/cost_of_extreme_operands.py measures exponents from one end of the range to the other.
 - That the arithmetic and the conversions always finish, and that `parse`, `to_decimal` and `"{x}"` don't panic.
 - That `"{x}"` is the shortest such text, and the nearest of those, and which layout a text has. The smallest magnitude is the exception that's described above.
 - The bytes that a sum or a multiply-add really takes, which would also show a list that's built and never used. test/memory_of_sums.py measures them at gaps from 0 to 2^59.
-- A total's time and memory, and that its shifts pass their checks. `big` limits a shift to 2^56 places, and reaching that should take a list of petabytes. test/costs.py times lists of a million values, and test/memory_of_sums.py measures totals across those same gaps.
+- A total's time and memory, and that its shifts pass their checks. `big` limits a shift to 2^56 places, and reaching that should take a list of petabytes. test/time_totals.py times lists of a million values, and test/memory_of_sums.py measures totals across those same gaps.
 - That a result holds only the memory that its own precision needs. test/memory_of_kept_results.py measures that for every call that rounds to a Float.
 - That a call rounds to nearest, with ties going to even, if you leave out the direction. The claims are about the direction that it's given.
 - That the claims quote IEEE 754 and the syntax of a number rightly. tests/specials.tests asks the processor about zeros and infinities in the arithmetic, `pow` and `atan2`. Remainders and the other calls have examples of their own.

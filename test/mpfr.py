@@ -12,8 +12,7 @@ import subprocess
 import sys
 from ctypes import byref, c_double, c_int, c_long, c_size_t, c_void_p, create_string_buffer
 
-LIMIT = 1 << 60
-ANGLE_LIMIT = 1 << 20
+from support.package import ANGLE_LIMIT, EXPONENT_LIMIT as LIMIT, build
 
 # In MPFR's order. Its arithmetic has no nearest_away, which only the model tests.
 DIRECTIONS = ["nearest_even", "toward_zero", "toward_positive", "toward_negative", "away_from_zero"]
@@ -180,9 +179,8 @@ def main(count=63_000, seed=1):
     # From 4,000 bits up, series are summed in pieces.
     for _ in range(count // 40):
         calls.append(random_call([*INVERSES, "pow", "atan2"], random.randint(3800, 20_000)))
-    subprocess.run(["stet", "build", "tools/driver.stet", "-o", "tmp/driver"], check=True)
     lines = "".join(line + "\n" for line, _ in calls)
-    answers = subprocess.check_output(["tmp/driver"], input=lines, text=True).splitlines()
+    answers = subprocess.check_output([build("driver")], input=lines, text=True).splitlines()
     wrong = [(*call, got) for call, got in zip(calls, answers, strict=True) if got != call[1]]
     for line, expected, got in wrong[:5]:
         print(f"{line}\n  MPFR:     {expected}\n  anyfloat: {got}")

@@ -1,4 +1,5 @@
-// Runs one call for each line of its input, so that test/mpfr.py can compare the answers.
+// Runs one call for each line of its input, for the scripts in test/. They compare its answers with
+// MPFR's, and time it.
 //
 // A line is an operation, a precision, a direction and the operands, as in
 // "add 53 nearest_even 3p-1/2 -inf/8". There 3p-1/2 is 3 * 2^-1, with two bits of precision.

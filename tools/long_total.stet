@@ -1,4 +1,4 @@
-// Makes a list of a million values and prints its total, so that test/costs.py can time that.
+// Makes a list of a million values and prints its total, so that test/time_totals.py can time it.
 
 import anyfloat { Float }
 import io

@@ -1,23 +1,26 @@
 #!/usr/bin/env python3
-"""Checks that a small whole power or a square root takes under two seconds at a million bits."""
+"""Times powers of million-bit values whose exponent is 0.5 or a small whole number."""
 import random
 import unittest
 
-from stopwatch import MILLION, Stopwatch, double, random_operand
+from support import time_limits
+from support.operands import MILLION, double, random_operand
+from support.package import EXPONENT_LIMIT
+from support.stopwatch import Stopwatch
 
-LIMIT = 1 << 60
 DIRECTIONS = [
     "nearest_even", "nearest_away", "toward_zero", "away_from_zero", "toward_positive",
     "toward_negative",
 ]
 
 
-def value(operation, bits, *operands):
-    return watch.call(10, operation, bits, *operands)[0]
+def value(operation, bits, *operands, rounding="nearest_even"):
+    return watch.call(time_limits.PREPARING, operation, bits, *operands, rounding=rounding)[0]
 
 
 def power(base, exponent, bits, rounding="nearest_even"):
-    return watch.call(2, "pow", bits, base, double(exponent), rounding=rounding)
+    return watch.call(
+        time_limits.SMALL_POWER, "pow", bits, base, double(exponent), rounding=rounding)
 
 
 def base_beside(answer, exponent, is_above):
@@ -25,7 +28,7 @@ def base_beside(answer, exponent, is_above):
     side = "toward_positive" if is_above == (exponent > 0) else "toward_negative"
 
     def step(operation, *operands):
-        return watch.call(10, operation, MILLION, *operands, rounding=side)[0]
+        return value(operation, MILLION, *operands, rounding=side)
 
     if exponent == 0.5:
         return step("add", f"{answer**2}p0/200", f"{'' if is_above else '-'}1p{-MILLION}/1")
@@ -35,7 +38,7 @@ def base_beside(answer, exponent, is_above):
     return base
 
 
-class LongPowers(unittest.TestCase):
+class SmallPowers(unittest.TestCase):
     # A failure would otherwise print, and compare line by line, a million bits.
     def assertSame(self, actual, expected):
         self.assertTrue(actual == expected, f"...{str(actual)[-60:]} != ...{str(expected)[-60:]}")
@@ -58,9 +61,9 @@ class LongPowers(unittest.TestCase):
         self.assertSame(power(double(2), 0.5, MILLION), (root, "rounded_up"))
         thousandth = value("div", MILLION, double(1), double(1000))
         self.assertSame(power(double(10), -3, MILLION), (thousandth, "rounded_up"))
-        x = random_operand(0)
+        x = random_operand(MILLION, 0)
         for rounding in DIRECTIONS:
-            product = watch.call(2, "mul", MILLION, x, x, rounding=rounding)
+            product = watch.call(time_limits.SMALL_POWER, "mul", MILLION, x, x, rounding=rounding)
             self.assertSame(power(x, 2, MILLION, rounding), product)
 
     def test_a_long_square_is_exact_or_a_tie(self):
@@ -76,10 +79,13 @@ class LongPowers(unittest.TestCase):
 
     def test_any_small_power_of_any_base(self):
         for exponent in [0.5, -1000, -1, 1, 1000, *random.sample(range(-999, 1000), 3)]:
+            anywhere = random.randint(-EXPONENT_LIMIT, EXPONENT_LIMIT)
+
             # The last two overflow or underflow, unless the exponent is small.
-            for top in (0, random.randint(-LIMIT, LIMIT) >> 10, LIMIT, 2 - LIMIT):
+            for top in (0, anywhere >> 10, EXPONENT_LIMIT, 2 - EXPONENT_LIMIT):
                 with self.subTest(exponent=exponent, top=top):
-                    power(random_operand(top), exponent, MILLION, random.choice(DIRECTIONS))
+                    base = random_operand(MILLION, top)
+                    power(base, exponent, MILLION, random.choice(DIRECTIONS))
 
     def test_any_base_beside_a_short_number(self):
         for exponent in [0.5, -1000, 1000, *random.sample(range(-33, 34), 3)]:
@@ -103,6 +109,6 @@ class LongPowers(unittest.TestCase):
                         self.assertSame(power(base, exponent, 53), (double(result), note))
 
 
-watch = Stopwatch("power_driver")
+watch = Stopwatch()
 random.seed(1)
 unittest.main()
