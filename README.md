@@ -111,7 +111,7 @@ The proofs rely on the claims of Stet's `big` package, and of its sort. "Rounded
 - The result is what every number strictly between those bounds rounds to, at your precision and in your direction, and its note is true of them all. That the true answer is one of those numbers is only tested.
 - Each call fails just where IEEE 754 gives a NaN or an angle is past the limit, with the failure that names the cause. Where IEEE 754 gives an exact zero, one or infinity for a special operand, so does the call, with the right sign.
 - A power is negative just when its base is and its exponent is odd. When `pow` works out an answer in full, that's the true power, and it's rounded once.
-- The bounds on a sum, a difference, a product, a whole power, a quotient or a root hold its true value (core/intervals.stet). The bounds on each series hold all of its partial sums from some term on, and so its limit (core/series.stet, core/splitting.stet and core/pi.stet). From 4,000 bits up, an argument is split into pieces, and that's proved of each piece's series.
+- The bounds on a sum, a difference, a product, a whole power, a quotient or a root hold its true value (core/intervals.stet). The bounds on each series hold all of its partial sums from some term on, and so its limit (core/series.stet, core/short_arguments.stet and core/pi.stet). From 4,000 bits up, an argument is split into pieces, and that's proved of each piece's series.
 
 **Checked on every call.** Some of those proofs rest on a check, which would panic rather than give a wrong answer:
 - `sqrt`, and every other call that takes a root on the way, checks the integer root that it gets from `big`.

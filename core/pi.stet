@@ -7,8 +7,10 @@
 part proofs/pi
 
 import big { Nat }
+import ./dyadic { Dyadic }
 import ./fractions { Fraction, LastTerm }
 import ./intervals { Interval, whole }
+import ./splitting { Run, Splittable, Steps, one_step }
 
 // Each coefficient is less than 1/99^4 of the one before.
 const bits_per_term = 26
@@ -17,29 +19,34 @@ spec fn true_weight(k: Int) -> Int { 1103 + 26390 * k }
 
 // The kth coefficient, divided by the one before it.
 spec fn true_ratio(k: Int) -> Fraction {
-  claim k < 0 or (result.numerator > 0 and result.denominator > 0)
+  claim k < 1 or (result.numerator > 0 and result.denominator > 0)
 
-  if k == 0 { return Fraction { numerator: 1 } }
   Fraction {
     numerator: (4 * k - 1) * (2 * k - 1) * (4 * k - 3),
     denominator: k * k * k * (396 * 396 * 396 * 396 / 8),
   }
 }
 
-// What a Run should hold, worked out one term at a time.
-spec data Terms { coefficient: Int, total: Int, denominator: Int }
+data Ramanujan {}
 
-spec fn terms(first: Int, last: Int) -> Terms {
-  decreases last + 1 - first
-  claim first < 0 or (result.coefficient > 0 and result.total >= 0 and result.denominator > 0)
+// The formula counts its terms from 0, so the kth step leads from term k - 1 to term k.
+Ramanujan is Splittable {
+  spec fn true_step(self, k: Int) -> Steps { one_step(true_weight(k - 1), true_ratio(k)) }
 
-  if first > last { return Terms { coefficient: 1, total: 0, denominator: 1 } }
-  (ratio, rest) = (true_ratio(first), terms(first + 1, last))
-  Terms {
-    coefficient: ratio.numerator * rest.coefficient,
-    total: ratio.numerator * (true_weight(first) * rest.denominator + rest.total),
-    denominator: ratio.denominator * rest.denominator,
+  fn step(self, k: Size) -> Run {
+    coefficient = nat(4 * k - 1).mul(nat(2 * k - 1)).mul(nat(4 * k - 3))
+    divisor = nat(k).mul(nat(k)).mul(nat(k)).mul(nat(396 * 396 * 396 * 396 / 8))
+    total = divisor.mul(weight(k - 1))
+    Run { coefficient: coefficient.to_integer(), total: total.to_integer(), divisor, shift: 0 }
   }
+}
+
+spec fn steps(first: Int, last: Int) -> Steps { Ramanujan {}.true_steps(first, last) }
+
+// The sum of the terms from 0 to the last.
+spec fn partial_sum(last: Int) -> Fraction {
+  Steps { total, denominator, .. } = steps(1, last + 1)
+  Fraction { numerator: total, denominator }
 }
 
 pub fn pi(bits: Size) -> Interval {
@@ -48,71 +55,34 @@ pub fn pi(bits: Size) -> Interval {
 
 fn series_sum(bits: Size) -> Interval {
   // Every long enough partial sum is within the bounds, and so their limit is too.
-  claim every longer: LastTerm {
-    sum = terms(0, longer.number)
-    if longer.number >= bits + 3 {
-      result.holds(Fraction { numerator: sum.total, denominator: sum.denominator })
-    }
+  claim every last: LastTerm {
+    if last.number >= bits + 3 { result.holds(partial_sum(last.number)) }
   }
 
   // The three spare terms make up for the weight.
-  last = bits / bits_per_term + 3
-  Run { coefficient, total, denominator } = run(0, last)
+  count = bits / bits_per_term + 3
+  Run { coefficient, total, divisor, shift } = Ramanujan {}.run(1, count)
+  proof steps_are_positive(1, count)
 
-  // All of the later terms add up to less than the last one.
-  high = total.add(coefficient.mul(weight(last)))
-  numerator = Interval { low: total, high, exponent: 0, bits }
-  divisor = Interval { low: denominator, high: denominator, exponent: 0, bits }
-  spec exact = Fraction { numerator: terms(0, last).denominator }
-  proof intervals.whole_bounds_hold(divisor, exact)
-  prove every longer: LastTerm {
-    sum = terms(0, longer.number)
-    if longer.number >= last {
-      numerator.holds(scaled_total(last, longer.number))
-        and scaled_total(last, longer.number).over(exact)
-          == Fraction { numerator: sum.total, denominator: sum.denominator }
+  // All of the later terms add up to at most twice the first of them.
+  high = total.magnitude.add(coefficient.magnitude.mul(weight(count)).shl(1))
+  numerator = Interval { low: total.magnitude, high, exponent: 0, bits }
+  denominator = Interval.exactly(Dyadic { mantissa: divisor, exponent: shift }, bits)
+  spec exact = Fraction { numerator: steps(1, count).denominator }
+  proof intervals.whole_is_held(exact.numerator, denominator)
+  prove every last: LastTerm {
+    if last.number >= count {
+      numerator.holds(scaled_total(count, last.number + 1))
+        and scaled_total(count, last.number + 1).over(exact) == partial_sum(last.number)
     }
   } by {
-    if longer.number >= last {
-      longer_run_is_held(numerator, last, longer.number)
-      runs_join(0, last, longer.number)
+    if last.number >= count {
+      longer_run_is_held(numerator, count, last.number + 1)
+      Ramanujan {}.halves_join(1, count, last.number + 1)
     }
   }
 
-  numerator.with_bits(bits).over(divisor.with_bits(bits))
-}
-
-// The last coefficient and the sum of some consecutive terms, as exact fractions of the coefficient
-// before them.
-data Run { coefficient: Nat, total: Nat, denominator: Nat }
-
-// Joining halves keeps the long multiplications few, which a million bits of pi depend on.
-fn run(first: Size, last: Size) -> Run {
-  require first <= last
-  decreases last - first
-  claim result.coefficient.value() == terms(first, last).coefficient
-  claim result.total.value() == terms(first, last).total
-  claim result.denominator.value() == terms(first, last).denominator
-
-  if first == last { return term(first) }
-  middle = (first + last) / 2
-  (left, right) = (run(first, middle), run(middle + 1, last))
-  proof runs_join(first, middle, last)
-  Run {
-    coefficient: left.coefficient.mul(right.coefficient),
-    total: left.total.mul(right.denominator).add(left.coefficient.mul(right.total)),
-    denominator: left.denominator.mul(right.denominator),
-  }
-}
-
-fn term(k: Size) -> Run {
-  if k == 0 {
-    return Run { coefficient: nat(1), total: weight(0), denominator: nat(1) }
-  }
-
-  coefficient = nat(4 * k - 1).mul(nat(2 * k - 1)).mul(nat(4 * k - 3))
-  denominator = nat(k).mul(nat(k)).mul(nat(k)).mul(nat(396 * 396 * 396 * 396 / 8))
-  Run { coefficient, total: coefficient.mul(weight(k)), denominator }
+  numerator.with_bits(bits).over(denominator.with_bits(bits))
 }
 
 fn weight(k: Size) -> Nat { nat(1103 + 26390 * k) }

@@ -1,12 +1,13 @@
 // The Taylor series of small arguments.
 
-part splitting, proofs/series, proofs/splitting
+part short_arguments, proofs/series, proofs/short_arguments
 
 import big { Integer, Nat, power }
 import ./dyadic { Dyadic }
 import ./fractions { Fraction, LastTerm }
 import ./grains { two_to }
 import ./intervals { Interval, whole }
+import ./splitting { Run, Splittable, Steps, one_step }
 
 // The first term is x if the series is odd, and otherwise 1. Each later one is the one before times
 // its ratio, and times x^2 or x.

@@ -157,3 +157,11 @@ proof fn factor_cancels(a: Int, b: Int, factor: Int) {
   require factor > 0, a * factor <= b * factor
   claim a <= b
 }
+
+pub proof fn whole_is_held(n: Int, bounds: Interval) {
+  require bounds.exponent >= 0, bounds.low == bounds.high
+  require n == bounds.low.value() * power(2, bounds.exponent)
+  claim bounds.holds(Fraction { numerator: n })
+
+  grains.two_to_splits(bounds.exponent, 0)
+}

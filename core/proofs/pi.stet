@@ -1,36 +1,34 @@
 part of pi
 
-proof fn runs_join(first: Int, middle: Int, last: Int) {
-  spec left = terms(first, middle)
-  spec right = terms(middle + 1, last)
+proof fn steps_are_positive(first: Int, last: Int) {
+  spec run = steps(first, last)
 
-  require 0 <= first <= middle + 1, middle <= last
-  decreases middle + 1 - first
+  require first >= 1
+  decreases last + 1 - first
 
-  claim terms(first, last).coefficient == left.coefficient * right.coefficient
-  claim terms(first, last).denominator == left.denominator * right.denominator
-  claim terms(first, last).total == left.total * right.denominator + left.coefficient * right.total
+  claim run.coefficient > 0 and run.total >= 0 and run.denominator > 0
 
-  if first <= middle { runs_join(first + 1, middle, last) }
+  if first <= last { steps_are_positive(first + 1, last) }
 }
 
-// Any number of later terms add up to no more than the one before them.
-proof fn rest_is_small(before: Int, last: Int) {
-  spec rest = terms(before + 1, last)
+// Any number of terms add up to no more than twice the first of them.
+proof fn rest_is_small(first: Int, last: Int) {
+  spec rest = steps(first, last)
 
-  require 0 <= before
-  decreases last - before
+  require first >= 1
+  decreases last + 1 - first
 
-  claim rest.total <= true_weight(before) * rest.denominator
+  claim rest.total <= 2 * true_weight(first - 1) * rest.denominator
 
-  if before >= last { return }
-  rest_is_small(before + 1, last)
-  (ratio, later) = (true_ratio(before + 1), terms(before + 2, last))
+  if first > last { return }
+  rest_is_small(first + 1, last)
+  steps_are_positive(first + 1, last)
+  (ratio, later) = (true_ratio(first), steps(first + 1, last))
 
   // Each term is at most half of the one before.
   mul_monotonic(
-    2 * true_weight(before + 1) * ratio.numerator,
-    true_weight(before) * ratio.denominator,
+    2 * true_weight(first) * ratio.numerator,
+    true_weight(first - 1) * ratio.denominator,
     later.denominator,
   )
 }
@@ -38,20 +36,22 @@ proof fn rest_is_small(before: Int, last: Int) {
 // The total of a longer run, over the denominator of a shorter one.
 spec fn scaled_total(shorter: Int, longer: Int) -> Fraction {
   Fraction {
-    numerator: terms(0, longer).total,
-    denominator: terms(shorter + 1, longer).denominator,
+    numerator: steps(1, longer).total,
+    denominator: steps(shorter + 1, longer).denominator,
   }
 }
 
 proof fn longer_run_is_held(bounds: Interval, shorter: Int, longer: Int) {
-  spec first = terms(0, shorter)
+  spec first = steps(1, shorter)
 
   require 0 <= shorter <= longer, bounds.exponent == 0, bounds.low.value() == first.total
-  require bounds.high.value() == first.total + first.coefficient * true_weight(shorter)
+  require bounds.high.value() == first.total + 2 * first.coefficient * true_weight(shorter)
 
   claim bounds.holds(scaled_total(shorter, longer))
 
-  runs_join(0, shorter, longer)
-  rest_is_small(shorter, longer)
+  Ramanujan {}.halves_join(1, shorter, longer)
+  steps_are_positive(1, shorter)
+  steps_are_positive(shorter + 1, longer)
+  rest_is_small(shorter + 1, longer)
   intervals.whole_bounds_hold(bounds, scaled_total(shorter, longer))
 }
