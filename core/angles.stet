@@ -1,10 +1,11 @@
 // Bounds on the sine, cosine and tangent of a positive angle.
 
 import big { Nat }
+import ./circle { cosine_from }
 import ./dyadic { Dyadic }
 import ./intervals { Interval, Signed, whole }
 import ./pi { pi }
-import ./pieces { cosine_from }
+import ./series { Series }
 
 pub fn sine(angle: Dyadic, bits: Size) -> Signed { reduced(angle, bits).sine() }
 
@@ -62,9 +63,9 @@ fn Reduced.sine(self) -> Signed {
 // sin 3x = sin x * (3 - 4 sin^2 x)
 fn small_sine(x: Interval) -> Interval {
   // Dividing by 3 twice does more than halving three times.
-  triplings = (2 * max(0, x.top() + pieces.depth(:sine, x.bits))).ceil_div(3)
+  triplings = (2 * max(0, x.top() + Series.sine.depth(x.bits))).ceil_div(3)
   divisor = Dyadic { mantissa: Nat.from_u64(3).pow(triplings), exponent: 0 }
-  var rise = pieces.sum(:sine, x.over(Interval.exactly(divisor, x.bits)))
+  var rise = Series.sine.sum(x.over(Interval.exactly(divisor, x.bits)))
   for _ in 0..triplings {
     rise = rise.times(whole(3).distance_to(rise.squared().times_two_to(2)))
   }

@@ -2,7 +2,7 @@
 
 import ./dyadic { Dyadic }
 import ./intervals { Interval, Signed, whole }
-import ./pieces
+import ./series { Series }
 
 // e^(2^60) is over 2^(1.4 * 2^60), so it and its reciprocal are far outside any float's range.
 const far_top = 60
@@ -57,8 +57,8 @@ pub fn exponential(x: Signed, bits: Size) -> Interval {
 
 // e^x is the square of e^(x / 2). Each squaring loses a bit.
 fn positive_exponential(x: Interval, bits: Size) -> Interval {
-  halvings = max(0, x.top() + pieces.depth(:exponential, bits))
-  var growth = pieces.sum(:exponential, x.with_bits(bits + halvings).times_two_to(-halvings))
+  halvings = max(0, x.top() + Series.exponential.depth(bits))
+  var growth = Series.exponential.sum(x.with_bits(bits + halvings).times_two_to(-halvings))
   for _ in 0..halvings { growth = growth.squared() }
   growth
 }
@@ -66,7 +66,7 @@ fn positive_exponential(x: Interval, bits: Size) -> Interval {
 // Bounds the logarithm of a positive number other than 1.
 pub fn logarithm(x: Dyadic, bits: Size) -> Signed {
   // ln x is twice ln sqrt(x). A root halves the exponent too, so a huge one only takes 60 more.
-  depth = pieces.depth(:hyperbolic_arctangent, bits)
+  depth = Series.hyperbolic_arctangent.depth(bits)
   var root = Interval.exactly(x, bits + depth), halvings = 0
   while root.distance_to(whole(1)).top() > -depth {
     root = root.square_root()
@@ -75,5 +75,5 @@ pub fn logarithm(x: Dyadic, bits: Size) -> Signed {
 
   // ln r = 2 atanh((r - 1) / (r + 1))
   ratio = root.distance_to(whole(1)).over(root.plus(whole(1)))
-  pieces.sum(:hyperbolic_arctangent, ratio).times_two_to(halvings + 1).signed(x.top() <= 0)
+  Series.hyperbolic_arctangent.sum(ratio).times_two_to(halvings + 1).signed(x.top() <= 0)
 }

@@ -1,9 +1,10 @@
 // Bounds on the angles of points that aren't below the horizontal axis.
 
+import ./circle { other_leg }
 import ./dyadic { Dyadic }
 import ./intervals { Interval, Signed, whole }
 import ./pi { pi }
-import ./pieces
+import ./series { Series }
 
 // The sine is at most 1.
 pub fn arcsine(sine: Dyadic, bits: Size) -> Interval {
@@ -30,11 +31,6 @@ pub fn angle_of(rise: Interval, run: Signed, bits: Size) -> Interval {
   if run.is_negative { upright.plus(lean) } else { upright.distance_to(lean) }
 }
 
-// sqrt(1 - x^2), in a form that loses no bits when x is near 1.
-fn other_leg(x: Interval) -> Interval {
-  whole(1).distance_to(x).times(whole(1).plus(x)).square_root()
-}
-
 // The slope isn't much above 1, so its square fits an exponent.
 fn arctangent(take slope: Interval, bits: Size) -> Interval {
   // A zero's exponent could be anything.
@@ -42,10 +38,10 @@ fn arctangent(take slope: Interval, bits: Size) -> Interval {
 
   // tan(x / 2) = tan x / (1 + sqrt(1 + tan^2 x))
   var halvings = 0
-  while slope.top() > -pieces.depth(:arctangent, bits) {
+  while slope.top() > -Series.arctangent.depth(bits) {
     slope = slope.over(whole(1).plus(whole(1).plus(slope.squared()).square_root()))
     halvings += 1
   }
 
-  pieces.sum(:arctangent, slope).times_two_to(halvings)
+  Series.arctangent.sum(slope).times_two_to(halvings)
 }

@@ -1,13 +1,20 @@
 // The Taylor series of small arguments.
+//
+// Callers bring an argument down to `Series.depth`, and call `Series.sum`. That chooses between
+// `sum_term_by_term` and `sum_in_pieces`, which gives each of its pieces to `sum_by_splitting`.
 
-part short_arguments, proofs/series, proofs/short_arguments
+part pieces, short_arguments, proofs/series, proofs/short_arguments
 
 import big { Integer, Nat, power }
+import ./circle { cosine_from }
 import ./dyadic { Dyadic }
 import ./fractions { Fraction, LastTerm }
 import ./grains { two_to }
 import ./intervals { Interval, whole }
 import ./splitting { Run, Splittable, Steps, one_step }
+
+// With fewer bits, it's quicker to add the terms one at a time.
+const long_bits = 4000
 
 // The first term is x if the series is odd, and otherwise 1. Each later one is the one before times
 // its ratio, and times x^2 or x.
@@ -50,8 +57,24 @@ fn Series.ratio(self, k: Int) -> (Int, Int) {
   }
 }
 
+// Callers first bring an argument below 2^-depth, which takes about a pass for each bit of depth.
+pub fn Series.depth(self, bits: Size) -> Int {
+  // That leaves about bits / depth terms, so the two balance near the square root.
+  if bits < long_bits { return bits.isqrt() / 4 + 2 }
+
+  // A piece doubles the depth, so only the first few passes pay, and fewer if each takes a root.
+  match self {
+    :exponential | :sine => 32
+    :arctangent | :hyperbolic_arctangent => 8
+  }
+}
+
 // Bounds the sum of all the terms, for an x below one half.
 pub fn Series.sum(self, x: Interval) -> Interval {
+  if x.bits < long_bits { @sum_term_by_term(x) } else { @sum_in_pieces(x) }
+}
+
+fn Series.sum_term_by_term(self, x: Interval) -> Interval {
   require x.top() < 0
 
   // Every long enough partial sum is within the bounds, and so their limit is too.
@@ -61,8 +84,8 @@ pub fn Series.sum(self, x: Interval) -> Interval {
 
   // An x below the last bit only has to count as tiny, and its square might not fit an exponent.
   small = if x.top() < -x.bits { x.at(-x.bits) } else { x }
-  step = if @is_odd { small.squared() } else { small }
-  bits_per_term = -step.top()
+  multiplier = if @is_odd { small.squared() } else { small }
+  bits_per_term = -multiplier.top()
 
   // This is the sum from some term on, as a multiple of that term. Each term is at most half of the
   // one before, so it's from 0 to 2 wherever we begin. Beginning too soon would only widen the
@@ -78,7 +101,7 @@ pub fn Series.sum(self, x: Interval) -> Interval {
   }
 
   prove every value: Fraction {
-    if x.holds(value) { step.holds(@step(value)) }
+    if x.holds(value) { multiplier.holds(@multiplier(value)) }
   }
 
   for k in reverse 1..count + 1 {
@@ -89,7 +112,8 @@ pub fn Series.sum(self, x: Interval) -> Interval {
     // The later a term is, the fewer of its bits matter.
     bits = x.bits - (k - 1) * bits_per_term + 8
     (numerator, denominator) = @ratio(k)
-    later = (copy step).with_bits(bits).times(rest).times(whole(numerator)).over(whole(denominator))
+    later =
+      (copy multiplier).with_bits(bits).times(rest).times(whole(numerator)).over(whole(denominator))
     rest = if @alternates { whole(1).distance_to(later) } else { whole(1).plus(later) }
     prove every value: Fraction, last: LastTerm {
       if x.holds(value) and last.number >= x.bits { rest.holds(@rest(value, k, last.number)) }

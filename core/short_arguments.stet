@@ -29,7 +29,7 @@ spec fn as_fraction(x: Dyadic) -> Fraction {
 }
 
 // Bounds the sum of all the terms, for a positive x below one half.
-pub fn Series.split_sum(self, x: Dyadic, bits: Size) -> Interval {
+pub fn Series.sum_by_splitting(self, x: Dyadic, bits: Size) -> Interval {
   require x.top() < 0, bits >= 1
 
   // Every long enough partial sum is within the bounds, and so their limit is too.

@@ -1,7 +1,6 @@
 import big { Nat }
 import random
 import ../core/intervals { Interval }
-import ../core/pieces
 import ../core/series { Series }
 import ./model { Fraction, ends, fraction, holds, whole }
 import ./reference { expect_bounds }
@@ -20,7 +19,7 @@ test "a sum by binary splitting agrees with the model" (seed: u64) {
   var rng = random.new(seed)
   (x, bits) = (random_below(edit rng, -1).abs(), rng.between(16, 600))
   for series in Series.all {
-    bounds = series.split_sum(dyadic(x), bits)
+    bounds = series.sum_by_splitting(dyadic(x), bits)
     expect_bounds(bounds.signed(false), limit_of(series, fraction(x)), bits)
   }
 }
@@ -34,7 +33,7 @@ test "so does a sum in pieces" (seed: u64) {
   argument = Interval.exactly(x, 1000)
   for series in Series.all {
     answer = limit_of(series, ends(argument)[0])
-    expect_bounds(pieces.sum_in_pieces(series, argument).signed(false), answer, 1000)
+    expect_bounds(series.sum_in_pieces(argument).signed(false), answer, 1000)
   }
 }
 
@@ -44,7 +43,7 @@ test "a sum in pieces holds the answers for both ends of a wide argument" (seed:
   high = low.add(Nat.from_u64(u64(1 + rng.below(1 << rng.below(60)))))
   x = Interval { low, high, exponent: -high.bit_length() - 2, bits: 1000 }
   for series in Series.all {
-    bounds = pieces.sum_in_pieces(series, x)
+    bounds = series.sum_in_pieces(x)
     expect ends(x).all(end => holds(bounds, limit_of(series, end)))
   }
 }

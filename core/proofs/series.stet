@@ -1,7 +1,7 @@
 part of series
 
 // What the terms are multiplied by, apart from their ratios.
-spec fn Series.step(self, x: Fraction) -> Fraction {
+spec fn Series.multiplier(self, x: Fraction) -> Fraction {
   if @is_odd { x.times(x) } else { x }
 }
 
@@ -56,13 +56,13 @@ proof fn Series.pass_extends(
   denominator: Int,
 ) {
   spec one = Fraction { numerator: 1 }
-  spec later = @step(x)
+  spec later = @multiplier(x)
     .times(@rest(x, k + 1, last))
     .times(Fraction { numerator })
     .over(Fraction { numerator: denominator })
   spec ratio = Fraction { numerator: if @alternates { -numerator } else { numerator }, denominator }
 
-  require is_up_to_half(x), 1 <= k <= last, @factor(x, k) == @step(x).times(ratio)
+  require is_up_to_half(x), 1 <= k <= last, @factor(x, k) == @multiplier(x).times(ratio)
 
   claim @rest(x, k, last) == if @alternates { one.minus(later).abs() } else { one.plus(later) }
 
