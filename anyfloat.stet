@@ -16,6 +16,7 @@ import ./core/grains { Truth, top_of, true_scaling, two_to }
 import ./core/growth
 import ./core/intervals { Interval, Signed }
 import ./core/inverse_angles
+import ./core/limits
 import ./core/mantissas
 import ./core/numerals
 import ./core/pi { pi }
@@ -32,11 +33,12 @@ pub type Rounding = round.Rounding
 pub type Accuracy = round.Accuracy
 pub type Rounded<T> = round.Rounded<T>
 
-// A value that uses this many bits takes 128 GiB. The limit keeps sums of exponents inside an Int.
-pub const max_precision = 1 << 40
+// This is 2^40. A value that uses this many bits takes 128 GiB.
+pub const max_precision = limits.max_precision
 
-// The smallest positive value is 2^-exponent_limit, and finite ones are below 2^exponent_limit.
-pub const exponent_limit = 1 << 60
+// This is 2^60. The smallest positive value is 2^-exponent_limit, and finite ones are below
+// 2^exponent_limit.
+pub const exponent_limit = limits.exponent_limit
 
 // A number of significant bits. An F64 has 53.
 pub type Precision = Int where 1 <= it <= max_precision
@@ -87,7 +89,7 @@ pub fn Float.from_parts(
   claim is_rounded(result, given.negative, truth, precision, rounding) by {
     bound = 2 * exponent_limit
     grains.scaling_by_two(given.magnitude.value(), max(-bound, min(bound, exponent)))
-    grains.power_grows(2, far_out, bound)
+    grains.power_grows(2, out_of_range_shift, bound)
     clamping_is_harmless(result, given.magnitude, 2, exponent, bound, rounding)
   }
 

@@ -37,7 +37,7 @@ pub fn Float.parse(
   rounded = round_once(is_negative, answer, precision, rounding)
   proof if numerals.spelled_by(rest) is some(exact) {
     ten_is_over_eight(scaling.max_tens)
-    grains.power_grows(2, far_out, 3 * scaling.max_tens)
+    grains.power_grows(2, out_of_range_shift, 3 * scaling.max_tens)
     clamping_is_harmless(rounded, digits.mantissa, 10, exact.tens, scaling.max_tens, rounding)
   }
 

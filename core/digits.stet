@@ -5,6 +5,7 @@ part proofs/digits, proofs/shortest
 import big { Nat, power }
 import ./dyadic { Dyadic, Truncated }
 import ./grains { Truth, ratio, true_scaling, two_to }
+import ./limits { max_precision }
 import ./numerals { Spelled, are_digits, spelled_by }
 import ./rounding as round { Accuracy, Dropped, Rounded, Rounding }
 import ./scaling { Tens, times_power_of_ten }
@@ -108,7 +109,7 @@ pub fn rounded(
 // The fewest digits that round back to the number at this precision. If there are several such
 // texts, it's the nearest.
 pub fn shortest(number: Dyadic, precision: Size) -> Digits {
-  proved require number.is_within(1), number.width() <= precision <= 1 << 40
+  proved require number.is_within(1), number.width() <= precision <= max_precision
   claim result.is_valid() and nearest(result.spelled().truth(), precision) == number.value()
 
   if number.is_zero() { return Digits { text: "0", exponent: 0 } }
@@ -147,7 +148,7 @@ pub fn shortest(number: Dyadic, precision: Size) -> Digits {
 // The steps that round to the number are above the first of these, and at most the second.
 fn rounding_interval(number: Dyadic, bits: Size, grid: Grid) -> (Nat, Nat) {
   require not number.is_zero()
-  proved require number.is_within(1), number.width() <= bits <= 1 << 40
+  proved require number.is_within(1), number.width() <= bits <= max_precision
   claim every steps: Nat {
     if result.0.value() < steps.value() <= result.1.value() {
       nearest(Spelled { digits: steps.value(), tens: grid.tens }.truth(), bits) == number.value()

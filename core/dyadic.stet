@@ -4,11 +4,12 @@ part proofs/dyadic
 
 import big { Nat, bit_size, power }
 import ./grains { Truth, top_of, two_to }
+import ./limits { exponent_limit, max_precision }
 import ./mantissas
 
 // This has room for the exponent of a product or a quotient of two floats, and the difference of
 // any two fits in an Int.
-pub type Exponent = Int where -(1 << 62) < it < 1 << 62
+pub type Exponent = Int where -4 * exponent_limit < it < 4 * exponent_limit
 
 // The number mantissa * 2^exponent. The mantissa may be even, so a number has many forms.
 pub data Dyadic { mantissa: Nat, exponent: Exponent }
@@ -34,8 +35,8 @@ pub spec fn Dyadic.span(self, other: Dyadic) -> Int {
 
 // Whether the number is no longer, and no further out, than a product of so many floats can be.
 pub spec fn Dyadic.is_within(self, factors: Int) -> Bool {
-  @width() <= factors * (1 << 40)
-    and max(@exponent, -@exponent) <= factors * ((1 << 60) + (1 << 40))
+  @width() <= factors * max_precision
+    and max(@exponent, -@exponent) <= factors * (exponent_limit + max_precision)
 }
 
 // Whether these really are the leading bits of that answer.
@@ -72,7 +73,10 @@ pub fn Dyadic.reduced(self) -> Dyadic {
   claim result.value() == @value() and (@value() == 0 or result.mantissa.value() % 2 == 1)
 
   zeros = mantissas.trailing_zeros(@mantissa) else return Dyadic.zero()
-  proof if @exponent + zeros < 1 << 62 { grains.two_to_splits(@exponent + zeros, @exponent) }
+  proof if @exponent + zeros < 4 * exponent_limit {
+    grains.two_to_splits(@exponent + zeros, @exponent)
+  }
+
   Dyadic { mantissa: @mantissa.shr(zeros), exponent: @exponent + zeros }
 }
 

@@ -2,21 +2,36 @@
 
 import ./dyadic { Dyadic }
 import ./intervals { Interval, Signed, whole }
+import ./limits { exponent_bits, exponent_limit }
 import ./series { Series }
 
-// e^(2^60) is over 2^(1.4 * 2^60), so it and its reciprocal are far outside any float's range.
-const far_top = 60
+// An answer that's far outside the range is replaced by 2 to this power, or by its reciprocal.
+const stand_in_exponent = 2 * exponent_limit
 
-// An exponent below 2^small_top takes a few dozen products, which cost far less than a logarithm.
-const small_top = 16
+// From x = 2^this up, e^x is over 2^(1.4 * exponent_limit), and gets a stand-in.
+const stand_in_argument_place = exponent_bits
+
+// Within the range, a logarithm times an exponent has up to this many bits before the point. They
+// only decide the answer's exponent, so the logarithm needs that many more.
+const logarithm_spare_bits = exponent_bits
+
+// An exponent below 2^this is small. It takes a few dozen products, which cost far less than a
+// logarithm.
+const small_exponent_top = 16
+
+// Those products lose about as many bits as the exponent has.
+const small_power_spare_bits = small_exponent_top
+
+// A small power that's past 2^this, or its reciprocal, might not fit an Exponent, and gets a
+// stand-in.
+const max_small_power_octaves = 3 * exponent_limit / 2
 
 // Bounds base^exponent, or base^-exponent if `is_inverse`. The base isn't 0 or 1, and the exponent
 // isn't 0.
 pub fn power(base: Dyadic, exponent: Dyadic, is_inverse: Bool, bits: Size) -> Interval {
   if count_halves(exponent) is some(halves) { return small_power(base, halves, is_inverse, bits) }
 
-  // The bits of the product's whole part only decide the answer's exponent.
-  log = logarithm(base, bits + far_top)
+  log = logarithm(base, bits + logarithm_spare_bits)
   product = log.magnitude.times(Interval.exactly(exponent, bits))
   exponential(product.signed(log.is_negative != is_inverse), bits)
 }
@@ -24,17 +39,18 @@ pub fn power(base: Dyadic, exponent: Dyadic, is_inverse: Bool, bits: Size) -> In
 // Returns none unless the exponent is small, and a whole number of halves.
 fn count_halves(exponent: Dyadic) -> Int? {
   short = exponent.reduced()
-  if short.exponent < -1 or short.top() > small_top { return none }
+  if short.exponent < -1 or short.top() > small_exponent_top { return none }
   Int(try short.mantissa_at(-1).to_u64())
 }
 
 fn small_power(base: Dyadic, halves: Int, is_inverse: Bool, bits: Size) -> Interval {
-  // The base is from 2^octaves to 2^(octaves + 1), or its reciprocal is. A power that's past
-  // 2^(1.5 * 2^60) might not fit an exponent.
+  // The base is from 2^octaves to 2^(octaves + 1), or its reciprocal is.
   octaves = max(base.top() - 1, -base.top())
-  if octaves > (3 << far_top) / halves { return stand_in(is_tiny: (base.top() <= 0) != is_inverse) }
+  if octaves > 2 * max_small_power_octaves / halves {
+    return stand_in(is_tiny: (base.top() <= 0) != is_inverse)
+  }
 
-  x = Interval.exactly(base, bits).with_bits(bits + small_top)
+  x = Interval.exactly(base, bits).with_bits(bits + small_power_spare_bits)
   raised = if halves % 2 == 0 { x.to_the(halves / 2) } else { x.square_root().to_the(halves) }
   bounds = if is_inverse { whole(1).over(raised) } else { raised }
 
@@ -44,12 +60,14 @@ fn small_power(base: Dyadic, halves: Int, is_inverse: Bool, bits: Size) -> Inter
 
 // It underflows or overflows just as any answer far outside the range does.
 fn stand_in(is_tiny: Bool) -> Interval {
-  whole(1).times_two_to(if is_tiny { -2 << far_top } else { 2 << far_top })
+  whole(1).times_two_to(if is_tiny { -stand_in_exponent } else { stand_in_exponent })
 }
 
 // Bounds e^x, or gives a stand-in for it.
 pub fn exponential(x: Signed, bits: Size) -> Interval {
-  if whole(1).times_two_to(far_top).is_at_most(x.magnitude) { return stand_in(x.is_negative) }
+  if whole(1).times_two_to(stand_in_argument_place).is_at_most(x.magnitude) {
+    return stand_in(x.is_negative)
+  }
 
   growth = positive_exponential(x.magnitude, bits)
   if x.is_negative { whole(1).over(growth) } else { growth }
@@ -65,7 +83,8 @@ fn positive_exponential(x: Interval, bits: Size) -> Interval {
 
 // Bounds the logarithm of a positive number other than 1.
 pub fn logarithm(x: Dyadic, bits: Size) -> Signed {
-  // ln x is twice ln sqrt(x). A root halves the exponent too, so a huge one only takes 60 more.
+  // ln x is twice ln sqrt(x). A root halves the exponent too, so a huge one only takes
+  // exponent_bits more.
   depth = Series.hyperbolic_arctangent.depth(bits)
   var root = Interval.exactly(x, bits + depth), halvings = 0
   while root.distance_to(whole(1)).top() > -depth {

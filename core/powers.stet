@@ -5,10 +5,14 @@ part proofs/powers
 import big { power }
 import ./dyadic { Dyadic }
 import ./grains { two_to }
+import ./limits { exponent_limit }
 import ./roots { whole_root }
 
-// This is twice as far out as any float.
-const far_exponent = 1 << 61
+// A power isn't worked out in full if its binary exponent is past this, far outside the range.
+const max_exact_exponent = 2 * exponent_limit
+
+// A count with this many bits fits in an Int. A longer one gives no exact answer near the range.
+const max_count_bits = 62
 
 // Whether the answer is exactly base^exponent, or base^-exponent. All three are in grains, so this
 // is that equation raised to the number of grains in 1, and cleared of fractions.
@@ -56,7 +60,7 @@ pub fn exact_power(base: Dyadic, exponent: Dyadic, is_inverse: Bool, bits: Size)
     }
   }
 
-  if count.top() > 62 { return none }
+  if count.top() > max_count_bits { return none }
   whole_power(root, Int(try count.mantissa_at(0).to_u64()), is_inverse, bits)
 }
 
@@ -82,7 +86,7 @@ fn whole_power(base: Dyadic, count: Int, is_inverse: Bool, bits: Size) -> Dyadic
   }
 
   exponent = try base.exponent.checked_mul(count)
-  if not -far_exponent <= exponent <= far_exponent { return none }
+  if not -max_exact_exponent <= exponent <= max_exact_exponent { return none }
 
   // Each factor lengthens the power by at least this many bits.
   added_bits = base.mantissa.bit_length() - 1

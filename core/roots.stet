@@ -5,12 +5,13 @@ part proofs/roots
 import big { Nat, bit_size }
 import ./dyadic { Dyadic, Truncated }
 import ./grains { floor_root, true_root, two_to }
+import ./limits { exponent_limit, max_precision }
 
 // The square root, to more than `bits` bits.
 pub fn square_root(number: Dyadic, bits: Size) -> Truncated {
-  proved require number.is_within(1), bits <= 1 << 40
+  proved require number.is_within(1), bits <= max_precision
   claim never panics except [whole_root, "deep recursion"]
-  claim -(1 << 60) <= result.kept.exponent <= 1 << 60
+  claim -exponent_limit <= result.kept.exponent <= exponent_limit
   claim result.leads(true_root(number.value())) and result.suffices_for(bits)
 
   // A root has half of a number's bits, and half of its exponent, which so has to be even.

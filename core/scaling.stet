@@ -5,11 +5,12 @@ part proofs/scaling
 import big { Nat }
 import ./dyadic { Dyadic, Exponent, Truncated }
 import ./grains { Truth, true_product, true_quotient, true_scaling, two_to }
+import ./limits { exponent_limit }
 import ./products { product, quotient }
 import ./rounding as round { Rounding }
 
-// 10^(2^59) is far beyond any float, and its binary exponent still fits.
-pub const max_tens = 1 << 59
+// 10^max_tens is far beyond any float, and its binary exponent still fits.
+pub const max_tens = exponent_limit / 2
 
 pub type Tens = Int where -max_tens <= it <= max_tens
 

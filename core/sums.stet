@@ -4,6 +4,7 @@
 import big { Nat }
 import ./dyadic { Dyadic, Truncated }
 import ./grains { Truth }
+import ./limits { max_precision }
 
 // Whether a result's bits lie close to its operands'.
 pub spec fn is_near(kept: Dyadic, a: Dyadic, b: Dyadic, bits: Int) -> Bool {
@@ -12,7 +13,7 @@ pub spec fn is_near(kept: Dyadic, a: Dyadic, b: Dyadic, bits: Int) -> Bool {
 }
 
 pub fn sum(a: Dyadic, b: Dyadic, bits: Size) -> Truncated {
-  proved require a.is_within(2), b.is_within(2), bits <= 1 << 40
+  proved require a.is_within(2), b.is_within(2), bits <= max_precision
   claim never panics
   claim is_near(result.kept, a, b, bits)
   claim result.leads(Truth { grains: a.value() + b.value() }) and result.suffices_for(bits) by {
@@ -28,7 +29,7 @@ pub fn sum(a: Dyadic, b: Dyadic, bits: Size) -> Truncated {
 }
 
 pub fn difference(a: Dyadic, b: Dyadic, bits: Size) -> Truncated {
-  proved require a.value() > b.value(), a.is_within(2), b.is_within(2), bits <= 1 << 40
+  proved require a.value() > b.value(), a.is_within(2), b.is_within(2), bits <= max_precision
   claim never panics
   claim is_near(result.kept, a, b, bits)
   claim result.leads(Truth { grains: a.value() - b.value() }) and result.suffices_for(bits)

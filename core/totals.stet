@@ -11,6 +11,7 @@ part proofs/totals
 import big { Nat }
 import ./dyadic { Dyadic, Exponent, Truncated }
 import ./grains { Truth, two_to }
+import ./limits { exponent_limit, max_precision }
 import ./sums
 
 // No list is long enough for its carries to cross a gap of this many places.
@@ -18,7 +19,7 @@ const headroom = 64
 
 // A number with a sign. Its exponent has room for that of any float.
 pub data Addend { is_negative: Bool, magnitude: Dyadic }
-  where -(1 << 61) <= magnitude.exponent <= 1 << 61
+  where -2 * exponent_limit <= magnitude.exponent <= 2 * exponent_limit
 
 // A total that isn't zero.
 pub data Total { is_negative: Bool, magnitude: Truncated }
@@ -37,7 +38,7 @@ pub spec fn true_total(addends: [Addend]) -> Int { addends.sum(addend => addend.
 pub fn total(take addends: List<Addend>, bits: Size) -> Total? {
   spec answer = true_total(old addends)
 
-  proved require 1 <= bits <= 1 << 40
+  proved require 1 <= bits <= max_precision
 
   claim never panics except [Dyadic.mantissa_at, "deep recursion"]
   claim terminates
@@ -46,7 +47,7 @@ pub fn total(take addends: List<Addend>, bits: Size) -> Total? {
     is_negative == (answer < 0)
       and magnitude.leads(Truth { grains: max(answer, -answer) })
       and magnitude.suffices_for(bits)
-      and -3 * (1 << 60) <= magnitude.kept.exponent <= 3 * (1 << 60)
+      and -3 * exponent_limit <= magnitude.kept.exponent <= 3 * exponent_limit
   }
 
   addends.sort_by_int(addend => -addend.magnitude.top())

@@ -2,8 +2,8 @@
 
 part of anyfloat
 
-// No mantissa is long enough to bring a number back from this many places away.
-const far_out = exponent_limit + (1 << 55)
+// A shift by this many places, either way, takes even the longest mantissa out of the range.
+const out_of_range_shift = exponent_limit + (1 << 55)
 
 proof fn clamping_is_harmless(
   rounded: Rounded<Float>,
@@ -17,7 +17,7 @@ proof fn clamping_is_harmless(
   spec unscaled = number.value() * two_to(0)
   spec x = rounded.value
 
-  require base > 0, bound >= 0, big.power(base, bound) >= big.power(2, far_out)
+  require base > 0, bound >= 0, big.power(base, bound) >= big.power(2, out_of_range_shift)
   require is_rounded(
     rounded,
     x.is_negative,
@@ -51,7 +51,7 @@ spec fn is_tiny(truth: Truth) -> Bool {
 
 proof fn leaves_range(number: Nat, base: Int, exponent: Int) {
   require number.value() > 0, base > 0
-  require big.power(base, max(exponent, -exponent)) >= big.power(2, far_out)
+  require big.power(base, max(exponent, -exponent)) >= big.power(2, out_of_range_shift)
   claim if exponent >= 0 {
     true_scaling(number.value() * two_to(0), base, exponent).grains >= two_to(exponent_limit)
   } else {
@@ -59,12 +59,12 @@ proof fn leaves_range(number: Nat, base: Int, exponent: Int) {
   }
 
   if exponent >= 0 {
-    grains.two_to_splits(far_out, 0)
-    grains.two_to_grows(exponent_limit, far_out)
+    grains.two_to_splits(out_of_range_shift, 0)
+    grains.two_to_grows(exponent_limit, out_of_range_shift)
   } else {
     prove number.bit_length() <= 1 << 54
-    Dyadic { mantissa: number, exponent: 0 }.is_below_top(far_out - exponent_limit - 1)
-    grains.two_to_splits(far_out - exponent_limit - 1, -exponent_limit - 1)
+    Dyadic { mantissa: number, exponent: 0 }.is_below_top(out_of_range_shift - exponent_limit - 1)
+    grains.two_to_splits(out_of_range_shift - exponent_limit - 1, -exponent_limit - 1)
   }
 }
 

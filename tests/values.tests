@@ -8,6 +8,9 @@ fn at_3_bits(mantissa: Int, exponent: Int, rounding: Rounding) -> (Text, Accurac
   outcome(Float.from_parts(Integer.from_int(mantissa), exponent, 3, rounding))
 }
 
+// The code and its claims take these limits from one place, so only a test can pin them.
+expect max_precision == 1 << 40 and exponent_limit == 1 << 60
+
 test "an integer is rounded to nearest, with ties going to even" {
   expect outcome(Float.from_int(9, 3)) == ("1p3", :rounded_down)
   expect outcome(Float.from_int(11, 3)) == ("3p2", :rounded_up)

@@ -16,7 +16,7 @@ proof fn inside_is_nearest(number: Dyadic, bits: Int, truth: Truth) {
   spec is_inside =
     truth.versus(lower_tie(number, bits)) > 0 and truth.versus(upper_tie(number, bits)) < 0
 
-  require number.value() > 0, number.is_within(1), number.width() <= bits <= 1 << 40
+  require number.value() > 0, number.is_within(1), number.width() <= bits <= max_precision
 
   claim if is_inside { nearest(truth, bits) == number.value() }
 
