@@ -5,7 +5,7 @@
 
 pub module
 
-part arithmetic, exponentials, machine, meaning, narrowing, text, trigonometry
+part arithmetic, exponentials, failures, machine, meaning, narrowing, text, trigonometry
 part proofs/limits, proofs/lists, proofs/machine, proofs/values
 
 import big { Integer, Nat }
@@ -209,6 +209,9 @@ fn Magnitude.compare(self, other: Magnitude) -> Int {
   Int(self is :infinite) - Int(other is :infinite)
 }
 
+// Returns -1, 0 or 1, as this magnitude is less than, equal to or greater than 1.
+fn Magnitude.versus_one(self) -> Int { @compare(:finite(Dyadic.one())) }
+
 // Makes a Float of a true answer. Every result that may be inexact comes from here.
 fn round_once(
   is_negative: Bool,
@@ -280,6 +283,13 @@ fn largest(precision: Precision) -> Dyadic {
 
 fn exact_zero(is_negative: Bool, precision: Precision) -> Rounded<Float> {
   Rounded { value: Float { ..Float.zero(precision), is_negative }, accuracy: :exact }
+}
+
+fn exact_one(is_negative: Bool, precision: Precision) -> Rounded<Float> {
+  Rounded {
+    value: Float { precision, is_negative, magnitude: :finite(Dyadic.one()) },
+    accuracy: :exact,
+  }
 }
 
 fn exact_infinity(is_negative: Bool, precision: Precision) -> Rounded<Float> {

@@ -137,20 +137,10 @@ fn Magnitude.parity(self) -> Parity {
   }
 }
 
-// Returns -1, 0 or 1, as this magnitude is less than, equal to or greater than 1.
-fn Magnitude.versus_one(self) -> Int { @compare(:finite(Dyadic.one())) }
-
 fn zero_or_infinity(is_negative: Bool, is_infinite: Bool, precision: Precision) -> Rounded<Float> {
   if is_infinite {
     exact_infinity(is_negative, precision)
   } else {
     exact_zero(is_negative, precision)
-  }
-}
-
-fn exact_one(is_negative: Bool, precision: Precision) -> Rounded<Float> {
-  Rounded {
-    value: Float { precision, is_negative, magnitude: :finite(Dyadic.one()) },
-    accuracy: :exact,
   }
 }

@@ -2,13 +2,6 @@
 
 part of anyfloat
 
-// The text given to `Float.parse` isn't a number.
-pub data InvalidNumber {}
-
-pub InvalidNumber is Shown {
-  fn text(self) -> LogLine { "expected a decimal number, such as -1.5e30 or inf" }
-}
-
 // Reads a decimal number such as "-12", ".5" or "6.02e23", and rounds it once. It may have any
 // number of digits, and any exponent. "inf" and "infinity" are read in either case.
 pub fn Float.parse(

@@ -6,15 +6,6 @@ part of anyfloat
 // bits of pi as its exponent.
 pub const angle_limit = 1 << 20
 
-// The angle is finite and has an answer, but is past the limit.
-pub data AngleTooLarge {}
-
-pub AngleTooLarge is Shown {
-  fn text(self) -> LogLine {
-    "the angle is too large: its magnitude has to be below 2^1048576"
-  }
-}
-
 // Returns pi.
 pub fn Float.pi(precision: Precision, rounding: Rounding = :nearest_even) -> Rounded<Float> {
   claim any pi returned bounds {
