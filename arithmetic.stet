@@ -25,8 +25,8 @@ pub fn Float.add(
   claim before Nat.shl(_, shift) { shift <= @precision + other.precision + wanted + 2 }
   claim Nat.mul never called, Nat.pow never called
 
-  bits = precision else max(@precision, other.precision)
-  signed_sum(@is_negative, @magnitude, other.is_negative, other.magnitude, bits, rounding)
+  result_bits = precision else max(@precision, other.precision)
+  signed_sum(@is_negative, @magnitude, other.is_negative, other.magnitude, result_bits, rounding)
 }
 
 // Returns this value minus the other.
@@ -50,8 +50,9 @@ pub fn Float.sub(
   claim before Nat.shl(_, shift) { shift <= @precision + other.precision + wanted + 2 }
   claim Nat.mul never called, Nat.pow never called
 
-  bits = precision else max(@precision, other.precision)
-  signed_sum(@is_negative, @magnitude, not other.is_negative, other.magnitude, bits, rounding)
+  result_bits = precision else max(@precision, other.precision)
+  is_right_negative = not other.is_negative
+  signed_sum(@is_negative, @magnitude, is_right_negative, other.magnitude, result_bits, rounding)
 }
 
 // Returns the total of a list. It's rounded only once, so the order of the list doesn't matter.
@@ -71,16 +72,16 @@ pub fn Float.total(
     succeeds and is_total(result, values, precision else highest_of(values), rounding)
   }
 
-  bits = precision else highest_precision(values)
+  result_bits = precision else highest_precision(values)
   if values.first_where(x => x.is_infinite()) is some(infinity) {
     if values.any(x => x.is_infinite() and x.is_negative != infinity.is_negative) {
       fail :infinity_minus_infinity
     }
 
-    return exact_infinity(infinity.is_negative, bits)
+    return exact_infinity(infinity.is_negative, result_bits)
   }
 
-  finite_total(values, bits, rounding)
+  finite_total(values, result_bits, rounding)
 }
 
 // Returns the product.
@@ -102,11 +103,11 @@ pub fn Float.mul(
     succeeds and is_exact_infinity(result, @is_negative != other.is_negative, wanted)
   }
 
-  bits = precision else max(@precision, other.precision)
+  result_bits = precision else max(@precision, other.precision)
   is_negative = @is_negative != other.is_negative
   match take @magnitude.times(other.magnitude) {
-    :finite(kept) => round_once(is_negative, Truncated { kept }, bits, rounding)
-    :infinite => exact_infinity(is_negative, bits)
+    :finite(kept) => round_once(is_negative, Truncated { kept }, result_bits, rounding)
+    :infinite => exact_infinity(is_negative, result_bits)
   }
 }
 
@@ -142,10 +143,10 @@ pub fn Float.mul_add(
     shift <= @precision + factor.precision + addend.precision + wanted + 2
   }
 
-  bits = precision else max(max(@precision, factor.precision), addend.precision)
+  result_bits = precision else max(max(@precision, factor.precision), addend.precision)
   is_negative = @is_negative != factor.is_negative
   product = @magnitude.times(factor.magnitude)
-  signed_sum(is_negative, product, addend.is_negative, addend.magnitude, bits, rounding)
+  signed_sum(is_negative, product, addend.is_negative, addend.magnitude, result_bits, rounding)
 }
 
 // Returns the quotient. Anything but a zero, when divided by a zero, is an exact infinity.
@@ -177,12 +178,12 @@ pub fn Float.div(
   if @is_zero() and divisor.is_zero() { fail :zero_over_zero }
   if @is_infinite() and divisor.is_infinite() { fail :infinity_over_infinity }
 
-  bits = precision else max(@precision, divisor.precision)
+  result_bits = precision else max(@precision, divisor.precision)
   is_negative = @is_negative != divisor.is_negative
-  :finite(a) = @magnitude else return exact_infinity(is_negative, bits)
-  :finite(b) = divisor.magnitude else return exact_zero(is_negative, bits)
-  if b.is_zero() { return exact_infinity(is_negative, bits) }
-  round_once(is_negative, products.quotient(a, b, bits), bits, rounding)
+  :finite(a) = @magnitude else return exact_infinity(is_negative, result_bits)
+  :finite(b) = divisor.magnitude else return exact_zero(is_negative, result_bits)
+  if b.is_zero() { return exact_infinity(is_negative, result_bits) }
+  round_once(is_negative, products.quotient(a, b, result_bits), result_bits, rounding)
 }
 
 // Returns self - n * divisor, where n is the quotient rounded toward zero to a whole number, like
@@ -208,9 +209,9 @@ pub fn Float.rem(
   :finite(a) = @magnitude else fail :remainder_of_infinity
   if divisor.is_zero() { fail :remainder_by_zero }
 
-  bits = precision else max(@precision, divisor.precision)
-  :finite(b) = divisor.magnitude else return @with_precision(bits, rounding)
-  round_once(@is_negative, Truncated { kept: remainders.remainder(a, b) }, bits, rounding)
+  result_bits = precision else max(@precision, divisor.precision)
+  :finite(b) = divisor.magnitude else return @with_precision(result_bits, rounding)
+  round_once(@is_negative, Truncated { kept: remainders.remainder(a, b) }, result_bits, rounding)
 }
 
 // Like `rem`, but n is the whole number nearest to the quotient, with ties going to even. This is
@@ -242,10 +243,11 @@ pub fn Float.rem_nearest(
   :finite(a) = @magnitude else fail :remainder_of_infinity
   if divisor.is_zero() { fail :remainder_by_zero }
 
-  bits = precision else max(@precision, divisor.precision)
-  :finite(b) = divisor.magnitude else return @with_precision(bits, rounding)
+  result_bits = precision else max(@precision, divisor.precision)
+  :finite(b) = divisor.magnitude else return @with_precision(result_bits, rounding)
   offset = remainders.nearest_remainder(a, b)
-  round_once(@is_negative != offset.is_below, Truncated { kept: offset.distance }, bits, rounding)
+  is_negative = @is_negative != offset.is_below
+  round_once(is_negative, Truncated { kept: offset.distance }, result_bits, rounding)
 }
 
 // Returns the square root. As in IEEE 754, that of -0 is -0.
@@ -266,9 +268,9 @@ pub fn Float.sqrt(
 
   if @is_negative and not @is_zero() { fail :root_of_negative }
 
-  bits = precision else @precision
-  :finite(number) = @magnitude else return exact_infinity(false, bits)
-  round_once(@is_negative, roots.square_root(number, bits), bits, rounding)
+  result_bits = precision else @precision
+  :finite(number) = @magnitude else return exact_infinity(false, result_bits)
+  round_once(@is_negative, roots.square_root(number, result_bits), result_bits, rounding)
 }
 
 fn Magnitude.times(self, other: Magnitude) -> Magnitude fails Undefined {
@@ -285,12 +287,12 @@ fn signed_sum(
   left: Magnitude,
   is_right_negative: Bool,
   right: Magnitude,
-  bits: Precision,
+  result_bits: Precision,
   rounding: Rounding,
 ) -> Rounded<Float> fails Undefined {
   spec first = left.term(is_left_negative)
   spec second = right.term(is_right_negative)
-  spec room = left.width() + right.width() + bits + 3
+  spec room = left.width() + right.width() + result_bits + 3
 
   proved require left.is_within(2), right.is_within(2)
 
@@ -298,7 +300,7 @@ fn signed_sum(
   claim if are_opposite_infinities(first, second) {
     fails :infinity_minus_infinity
   } else {
-    succeeds and is_sum(result, first, second, bits, rounding)
+    succeeds and is_sum(result, first, second, result_bits, rounding)
   }
 
   // However a number was built, it's short if it's added, subtracted or rounded here.
@@ -309,17 +311,17 @@ fn signed_sum(
 
   signs_agree = is_left_negative == is_right_negative
   if left is :infinite and right is :infinite and not signs_agree { fail :infinity_minus_infinity }
-  :finite(a) = left else return exact_infinity(is_left_negative, bits)
-  :finite(b) = right else return exact_infinity(is_right_negative, bits)
+  :finite(a) = left else return exact_infinity(is_left_negative, result_bits)
+  :finite(b) = right else return exact_infinity(is_right_negative, result_bits)
   if signs_agree {
-    return round_once(is_left_negative, sums.sum(a, b, bits), bits, rounding)
+    return round_once(is_left_negative, sums.sum(a, b, result_bits), result_bits, rounding)
   }
 
   match a.compare(b) {
     // As in IEEE 754, x - x is +0 in every direction but one.
-    0 => exact_zero(rounding == :toward_negative, bits)
-    1 => round_once(is_left_negative, sums.difference(a, b, bits), bits, rounding)
-    else => round_once(is_right_negative, sums.difference(b, a, bits), bits, rounding)
+    0 => exact_zero(rounding == :toward_negative, result_bits)
+    1 => round_once(is_left_negative, sums.difference(a, b, result_bits), result_bits, rounding)
+    else => round_once(is_right_negative, sums.difference(b, a, result_bits), result_bits, rounding)
   }
 }
 
@@ -331,25 +333,26 @@ fn highest_precision(values: [Float]) -> Precision {
   highest
 }
 
-fn finite_total(values: [Float], bits: Precision, rounding: Rounding) -> Rounded<Float> {
+fn finite_total(values: [Float], result_bits: Precision, rounding: Rounding) -> Rounded<Float> {
   spec answer = values.sum(x => x.value())
+  spec is_zero_negative = is_zero_total_negative(values, rounding)
 
   proved require every x in values { not x.is_infinite() }
 
   claim never panics except [Dyadic.mantissa_at, "deep recursion"]
-  claim is_rounded_whole(result, answer, is_zero_total_negative(values, rounding), bits, rounding)
+  claim is_rounded_whole(result, answer, is_zero_negative, result_bits, rounding)
 
   addends = values.map(x => x.addend())
   prove totals.true_total(addends) == answer
-  if totals.total(addends, bits) is some(total) {
-    return round_once(total.is_negative, total.magnitude, bits, rounding)
+  if totals.total(addends, result_bits) is some(total) {
+    return round_once(total.is_negative, total.magnitude, result_bits, rounding)
   }
 
   // If every value is negative and they come to zero, they can only be zeros.
   is_negative = values.any(x => x.is_negative)
     and (rounding == :toward_negative or values.all(x => x.is_negative))
 
-  exact_zero(is_negative, bits)
+  exact_zero(is_negative, result_bits)
 }
 
 fn Float.addend(self) -> Addend {

@@ -27,8 +27,9 @@ pub fn Float.exp(
   :finite(x) = @magnitude else return zero_or_infinity(false, not @is_negative, result_bits)
   if x.is_zero() { return exact_one(false, result_bits) }
 
-  round_enclosed(result_bits, rounding, @precision, bits => {
-    growth.exponential(Interval.exactly(x, bits).signed(@is_negative), bits).signed(false)
+  round_enclosed(result_bits, rounding, @precision, working_bits => {
+    argument = Interval.exactly(x, working_bits).signed(@is_negative)
+    growth.exponential(argument, working_bits).signed(false)
   })
 }
 
@@ -60,7 +61,9 @@ pub fn Float.ln(
   :finite(x) = @magnitude else return exact_infinity(false, result_bits)
   if x.is_zero() { return exact_infinity(true, result_bits) }
   if @magnitude.versus_one() == 0 { return exact_zero(false, result_bits) }
-  round_enclosed(result_bits, rounding, @precision, bits => growth.logarithm(x, bits))
+  round_enclosed(result_bits, rounding, @precision, working_bits => {
+    growth.logarithm(x, working_bits)
+  })
 }
 
 // Returns this value to a power, which has to be whole if this is a finite negative number.
@@ -110,8 +113,8 @@ pub fn Float.pow(
       return round_once(is_negative, Truncated { kept }, result_bits, rounding)
     }
 
-    return round_enclosed(result_bits, rounding, max(@precision, power.precision), bits => {
-      growth.power(x, y, power.is_negative, bits).signed(is_negative)
+    return round_enclosed(result_bits, rounding, max(@precision, power.precision), working_bits => {
+      growth.power(x, y, power.is_negative, working_bits).signed(is_negative)
     })
   }
 

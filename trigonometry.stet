@@ -12,7 +12,9 @@ pub fn Float.pi(precision: Precision, rounding: Rounding = :nearest_even) -> Rou
     is_rounded_within(result, false, bounds, precision, rounding)
   }
 
-  round_enclosed(precision, rounding, 0, bits => pi(bits).signed(false))
+  round_enclosed(precision, rounding, operand_bits: none, working_bits => {
+    pi(working_bits).signed(false)
+  })
 }
 
 // Returns the sine.
@@ -42,17 +44,13 @@ pub fn Float.sin(
   }
 
   :finite(angle) = @magnitude else fail Undefined.sine_of_infinity
-  proof angle.is_below_top(angle_limit)
-  if angle.top() > angle_limit { fail AngleTooLarge {} }
+  check_angle_limit(angle)
 
   result_bits = precision else @precision
   if angle.is_zero() { return exact_zero(@is_negative, result_bits) }
-  round_enclosed(
-    result_bits,
-    rounding,
-    @precision,
-    bits => angles.sine(angle, bits).negated_if(@is_negative),
-  )
+  round_enclosed(result_bits, rounding, @precision, working_bits => {
+    angles.sine(angle, working_bits).negated_if(@is_negative)
+  })
 }
 
 // Returns the cosine.
@@ -76,12 +74,13 @@ pub fn Float.cos(
   }
 
   :finite(angle) = @magnitude else fail Undefined.cosine_of_infinity
-  proof angle.is_below_top(angle_limit)
-  if angle.top() > angle_limit { fail AngleTooLarge {} }
+  check_angle_limit(angle)
 
   result_bits = precision else @precision
   if angle.is_zero() { return exact_one(false, result_bits) }
-  round_enclosed(result_bits, rounding, @precision, bits => angles.cosine(angle, bits))
+  round_enclosed(result_bits, rounding, @precision, working_bits => {
+    angles.cosine(angle, working_bits)
+  })
 }
 
 // Returns the tangent.
@@ -111,17 +110,22 @@ pub fn Float.tan(
   }
 
   :finite(angle) = @magnitude else fail Undefined.tangent_of_infinity
-  proof angle.is_below_top(angle_limit)
-  if angle.top() > angle_limit { fail AngleTooLarge {} }
+  check_angle_limit(angle)
 
   result_bits = precision else @precision
   if angle.is_zero() { return exact_zero(@is_negative, result_bits) }
-  round_enclosed(
-    result_bits,
-    rounding,
-    @precision,
-    bits => angles.tangent(angle, bits).negated_if(@is_negative),
-  )
+  round_enclosed(result_bits, rounding, @precision, working_bits => {
+    angles.tangent(angle, working_bits).negated_if(@is_negative)
+  })
+}
+
+fn check_angle_limit(angle: Dyadic) fails AngleTooLarge {
+  // A zero with a huge exponent would be refused, but no float has one.
+  proved require can_hold(max_precision, angle)
+  claim fails == (angle.value() >= two_to(angle_limit))
+
+  proof angle.is_below_top(angle_limit)
+  if angle.top() > angle_limit { fail AngleTooLarge {} }
 }
 
 // Returns the angle from -pi/2 to pi/2 whose sine is this value.
@@ -147,12 +151,9 @@ pub fn Float.asin(
 
   result_bits = precision else @precision
   if sine.is_zero() { return exact_zero(@is_negative, result_bits) }
-  round_enclosed(
-    result_bits,
-    rounding,
-    @precision,
-    bits => inverse_angles.arcsine(sine, bits).signed(@is_negative),
-  )
+  round_enclosed(result_bits, rounding, @precision, working_bits => {
+    inverse_angles.arcsine(sine, working_bits).signed(@is_negative)
+  })
 }
 
 // Returns the angle from 0 to pi whose cosine is this value.
@@ -179,8 +180,8 @@ pub fn Float.acos(
 
   result_bits = precision else @precision
   if versus_one == 0 and not @is_negative { return exact_zero(false, result_bits) }
-  round_enclosed(result_bits, rounding, @precision, bits => {
-    inverse_angles.arccosine(@is_negative, cosine, bits).signed(false)
+  round_enclosed(result_bits, rounding, @precision, working_bits => {
+    inverse_angles.arccosine(@is_negative, cosine, working_bits).signed(false)
   })
 }
 
@@ -225,9 +226,10 @@ pub fn Float.atan2(
   (rise, run) = finite_direction(@magnitude, x.magnitude)
   if rise.is_zero() and not x.is_negative { return exact_zero(@is_negative, result_bits) }
 
-  round_enclosed(result_bits, rounding, max(@precision, x.precision), bits => {
-    across = Interval.exactly(run, bits).signed(x.is_negative)
-    inverse_angles.angle_of(Interval.exactly(rise, bits), across, bits).signed(@is_negative)
+  round_enclosed(result_bits, rounding, max(@precision, x.precision), working_bits => {
+    across = Interval.exactly(run, working_bits).signed(x.is_negative)
+    up = Interval.exactly(rise, working_bits)
+    inverse_angles.angle_of(up, across, working_bits).signed(@is_negative)
   })
 }
 
