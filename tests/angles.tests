@@ -1,9 +1,12 @@
-import anyfloat { AngleTooLarge, Float, Rounding, angle_limit, exponent_limit }
+import anyfloat { AngleTooLarge, Float, Rounding, angle_limit }
 import random
 import ../core/angles
 import ./model { fraction }
 import ./reference { expect_answer, expect_bounds }
-import ./samples { dyadic, float, huge, outcome, random_below, random_precision, shown, tiny }
+import ./samples {
+  dyadic, float, huge, outcome, random_below, random_precision, shown, smallest, spelled_smallest,
+  tiny,
+}
 
 test "the sine, cosine and tangent of an angle in the fourth quadrant" {
   angle = float(5, 0, 53)
@@ -59,9 +62,8 @@ test "a tiny angle's sine is just below it, and its tangent just above" {
 }
 
 test "the smallest angle's sine underflows" {
-  smallest = float(1, -exponent_limit)
-  expect outcome(smallest.sin()) == ("1p{-exponent_limit}", :rounded_up)
-  expect outcome(smallest.neg().sin(53, :toward_zero)) == ("-0", :rounded_up)
+  expect outcome(smallest().sin()) == (spelled_smallest, :rounded_up)
+  expect outcome(smallest().neg().sin(53, :toward_zero)) == ("-0", :rounded_up)
 }
 
 test "the answers for a zero are exact" {

@@ -4,7 +4,10 @@ import ../core/growth
 import ../core/intervals { Interval }
 import ./model { fraction }
 import ./reference { expect_answer, expect_bounds }
-import ./samples { dyadic, float, huge, outcome, random_below, random_precision, shown, tiny }
+import ./samples {
+  dyadic, float, huge, outcome, random_below, random_precision, shown, smallest, spelled_largest,
+  spelled_smallest, tiny, top_power,
+}
 
 expect shown(float(1).exp(53)) == "2.718281828459045 rounded_down"
 
@@ -30,7 +33,7 @@ test "exponentials and their bounds agree with the model" (seed: u64) {
 }
 
 test "the exponential of a tiny value is just beside 1" {
-  t = each(tiny(), float(1, -exponent_limit, 53))
+  t = each(tiny(), smallest(53))
   expect shown(t.exp()) == "1 rounded_down"
   expect shown(t.exp(rounding: :toward_positive)) == "1.0000000000000002 rounded_up"
   expect shown(t.neg().exp()) == "1 rounded_up"
@@ -39,11 +42,11 @@ test "the exponential of a tiny value is just beside 1" {
 
 test "the exponential of a huge value overflows or underflows" {
   // The last two are on either side of where a stand-in takes over.
-  h = each(huge(), float(1, exponent_limit - 1), float(1, 60), float(exponent_limit - 1))
+  h = each(huge(), top_power(), float(1, 60), float(exponent_limit - 1))
   expect outcome(h.exp()) == ("inf", :rounded_up)
-  expect outcome(h.exp(3, :toward_zero)) == ("7p{exponent_limit - 3}", :rounded_down)
+  expect outcome(h.exp(3, :toward_zero)) == (spelled_largest(3), :rounded_down)
   expect outcome(h.neg().exp()) == ("0", :rounded_down)
-  expect outcome(h.neg().exp(53, :toward_positive)) == ("1p{-exponent_limit}", :rounded_up)
+  expect outcome(h.neg().exp(53, :toward_positive)) == (spelled_smallest, :rounded_up)
 }
 
 test "the exponentials of zeros and infinities are exact" {

@@ -47,9 +47,9 @@ test "a difference keeps its bits, however many cancel" {
 }
 
 test "a wide gap isn't filled" {
-  tiny = interval(5, 6, -(1 << 61))
-  expect whole(1).plus(tiny) == interval(128, 129, -7)
-  expect whole(1).distance_to(tiny) == interval(127, 128, -7)
+  far_below = interval(5, 6, -(1 << 61))
+  expect whole(1).plus(far_below) == interval(128, 129, -7)
+  expect whole(1).distance_to(far_below) == interval(127, 128, -7)
 }
 
 fn first_three_bits(low: u64, high: u64) -> u64? {

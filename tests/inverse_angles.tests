@@ -1,11 +1,12 @@
-import anyfloat { Accuracy, Float, Rounding, exponent_limit }
+import anyfloat { Accuracy, Float, Rounding }
 import random
 import ../core/intervals { Interval }
 import ../core/inverse_angles
 import ./model { fraction, whole }
 import ./reference { expect_answer, expect_bounds }
 import ./samples {
-  dyadic, float, huge, outcome, random_below, random_precision, shown, spelled, tiny,
+  dyadic, float, huge, outcome, random_below, random_precision, shown, smallest, spelled,
+  spelled_smallest, tiny, top_power,
 }
 
 test "some familiar angles" {
@@ -83,7 +84,7 @@ test "angles just beside an axis" {
 }
 
 test "a zero that came from an underflow has the same angles as any other" {
-  zero = float(1, -exponent_limit).mul(tiny()).value
+  zero = smallest().mul(tiny()).value
   expect shown(zero.acos(53)) == "1.5707963267948966 rounded_down"
   expect shown(tiny().atan2(zero, 53)) == "1.5707963267948966 rounded_down"
   expect shown(huge().atan2(zero.neg(), 53)) == "1.5707963267948966 rounded_down"
@@ -91,14 +92,12 @@ test "a zero that came from an underflow has the same angles as any other" {
 }
 
 test "an angle underflows" {
-  (smallest, greatest) = (float(1, -exponent_limit), float(1, exponent_limit - 1))
-
   // The first is just under the tie at half of the smallest value.
-  expect outcome(smallest.atan2(float(2), 53, :nearest_away)) == ("0", :rounded_down)
-  expect outcome(smallest.atan2(float(3, -1))) == ("1p{-exponent_limit}", :rounded_up)
-  expect outcome(smallest.neg().atan2(greatest)) == ("-0", :rounded_up)
-  expect outcome(smallest.atan2(greatest, 53, :toward_positive))
-    == ("1p{-exponent_limit}", :rounded_up)
+  expect outcome(smallest().atan2(float(2), 53, :nearest_away)) == ("0", :rounded_down)
+  expect outcome(smallest().atan2(float(3, -1))) == (spelled_smallest, :rounded_up)
+  expect outcome(smallest().neg().atan2(top_power())) == ("-0", :rounded_up)
+  expect outcome(smallest().atan2(top_power(), 53, :toward_positive))
+    == (spelled_smallest, :rounded_up)
 }
 
 test "an angle of zero is exact" {

@@ -3,7 +3,7 @@ import random
 import ../core/growth
 import ./model { fraction, whole }
 import ./reference { expect_answer, expect_bounds }
-import ./samples { dyadic, float, huge, outcome, random_below, random_precision, shown }
+import ./samples { dyadic, float, huge, outcome, random_below, random_precision, shown, smallest }
 
 expect shown(float(10, 0, 53).ln()) == "2.302585092994046 rounded_up"
 expect outcome(huge().ln()) == ("2772588722239781p-2", :rounded_down)
@@ -47,6 +47,6 @@ test "the logarithms of 1, zeros and infinity are exact" {
 }
 
 test "a negative number has no logarithm" {
-  x = each(float(-1), float(-1, -exponent_limit), Float.infinity(8).neg())
+  x = each(float(-1), smallest().neg(), Float.infinity(8).neg())
   expect x.ln() fails :logarithm_of_negative
 }

@@ -2,7 +2,7 @@ import anyfloat { Accuracy, Float, InvalidNumber, Rounding, exponent_limit }
 import big { Integer }
 import random
 import ./model { Fraction, expect_rounded, power, whole }
-import ./samples { outcome, random_float, random_precision }
+import ./samples { outcome, random_float, random_precision, spelled_largest, spelled_smallest }
 
 fn at_8_bits(text: Str) -> (Text, Accuracy) { outcome(Float.parse(text, 8)) }
 
@@ -48,18 +48,18 @@ test "anything else is refused" {
 
 // 2^exponent_limit is about 5.85493e347063955532709820.
 test "a decimal overflows just past the largest value" {
-  largest = "255p{exponent_limit - 8}"
-  expect at_8_bits("5.84e347063955532709820") == (largest, :rounded_down)
+  expect at_8_bits("5.84e347063955532709820") == (spelled_largest(8), :rounded_down)
   expect at_8_bits("5.85e347063955532709820") == ("inf", :rounded_up)
-  expect outcome(Float.parse("9e{Int.max_value()}", 8, :toward_zero)) == (largest, :rounded_down)
+  expect outcome(Float.parse("9e{Int.max_value()}", 8, :toward_zero))
+    == (spelled_largest(8), :rounded_down)
 }
 
 // Half of the smallest value is about 8.53981e-347063955532709822.
 test "a decimal underflows just below half of the smallest value" {
-  smallest = "1p{-exponent_limit}"
-  expect at_8_bits("8.54e-347063955532709822") == (smallest, :rounded_up)
+  expect at_8_bits("8.54e-347063955532709822") == (spelled_smallest, :rounded_up)
   expect at_8_bits("8.53e-347063955532709822") == ("0", :rounded_down)
-  expect outcome(Float.parse(".1e{Int.min_value()}", 8, :away_from_zero)) == (smallest, :rounded_up)
+  expect outcome(Float.parse(".1e{Int.min_value()}", 8, :away_from_zero))
+    == (spelled_smallest, :rounded_up)
 }
 
 test "a digit far to the right settles a tie" {

@@ -3,7 +3,10 @@ import random
 import ../core/growth
 import ./model { fraction }
 import ./reference { expect_answer, expect_bounds }
-import ./samples { dyadic, float, huge, outcome, random_below, random_precision, shown, tiny }
+import ./samples {
+  dyadic, float, huge, outcome, random_below, random_precision, shown, spelled_smallest,
+  spelled_top_power, tiny, top_power,
+}
 
 test "a power that fits is exact in every direction" {
   rounding = each(Rounding.all)
@@ -126,19 +129,20 @@ test "a tiny power is just beside 1" {
 }
 
 test "powers at the ends of the range" {
-  (two, smallest) = (float(2), "1p{-exponent_limit}")
-  expect outcome(two.pow(float(exponent_limit - 1))) == ("1p{exponent_limit - 1}", :exact)
+  two = float(2)
+  expect outcome(two.pow(float(exponent_limit - 1))) == (spelled_top_power, :exact)
   expect outcome(two.pow(float(1, 60))) == ("inf", :rounded_up)
-  expect outcome(two.pow(float(-1, 60))) == (smallest, :exact)
+  expect outcome(two.pow(float(-1, 60))) == (spelled_smallest, :exact)
 
   // Half of the smallest value is a tie.
   expect outcome(two.pow(float(-exponent_limit - 1))) == ("0", :rounded_down)
-  expect outcome(two.pow(float(-exponent_limit - 1), 53, :nearest_away)) == (smallest, :rounded_up)
-  expect outcome(two.pow(float(-2 * exponent_limit - 1, -1))) == (smallest, :rounded_up)
+  expect outcome(two.pow(float(-exponent_limit - 1), 53, :nearest_away))
+    == (spelled_smallest, :rounded_up)
+  expect outcome(two.pow(float(-2 * exponent_limit - 1, -1))) == (spelled_smallest, :rounded_up)
 }
 
 test "a power far outside the range finishes, even if it's a power of two" {
-  base = each(float(2), float(3), float(4), huge(), float(1, exponent_limit - 1))
+  base = each(float(2), float(3), float(4), huge(), top_power())
   power = each(float(1, 61), float((1 << 61) + 1), float(1, 62), float(1, 64), huge())
   expect outcome(base.pow(power)) == ("inf", :rounded_up)
   expect outcome(base.pow(power.neg())) == ("0", :rounded_down)

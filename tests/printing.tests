@@ -2,7 +2,7 @@ import anyfloat { Accuracy, Float, Rounding, exponent_limit, max_precision }
 import big { Integer }
 import random
 import ./model { Fraction, fraction, power, whole }
-import ./samples { float, random_float, random_precision, spelled }
+import ./samples { float, largest, random_float, random_precision, smallest, spelled }
 
 fn in_digits(text: Str, count: Int, rounding: Rounding) -> (Text, Accuracy) {
   written = Float.parse(text, 100).value.to_decimal(count, rounding)
@@ -104,12 +104,12 @@ test "at 53 bits, the digits are those of an F64" (bits: u64) {
 }
 
 test "the smallest value prints with all the digits that its precision calls for" {
-  expect "{float(1, -exponent_limit, 53)}" == "1.7079629738952055e-347063955532709821"
+  expect "{smallest(53)}" == "1.7079629738952055e-347063955532709821"
 }
 
 test "the smallest and largest values read back" {
   bits = each(1, 2, 62)
-  for x in [float(1, -exponent_limit, bits), float((1 << bits) - 1, exponent_limit - bits, bits)] {
+  for x in [smallest(bits), largest(bits)] {
     expect spelled(Float.parse("{x}", bits).value) == spelled(x)
   }
 }

@@ -1,7 +1,10 @@
 import anyfloat { Float, Rounding, Undefined, exponent_limit }
 import random
 import ./model { expect_rounded, fraction }
-import ./samples { float, outcome, random_float, random_precision, small_floats }
+import ./samples {
+  float, outcome, random_float, random_precision, small_floats, smallest, spelled_top_power,
+  top_power,
+}
 
 test "every product and quotient of two small values agrees with the model" {
   (bits, rounding) = (each(1, 2, 4), each(Rounding.all))
@@ -48,28 +51,27 @@ test "multiply-adds agree with the model" (seed: u64, rounding: Rounding) {
 }
 
 test "products and quotients overflow and underflow" {
-  (huge, tiny) = (float(1, exponent_limit - 1), float(1, -exponent_limit))
-  expect outcome(huge.mul(huge.neg())) == ("-inf", :rounded_down)
-  expect outcome(huge.div(tiny)) == ("inf", :rounded_up)
-  expect outcome(tiny.mul(tiny)) == ("0", :rounded_down)
-  expect outcome(tiny.neg().div(huge)) == ("-0", :rounded_up)
+  (high, low) = (top_power(), smallest())
+  expect outcome(high.mul(high.neg())) == ("-inf", :rounded_down)
+  expect outcome(high.div(low)) == ("inf", :rounded_up)
+  expect outcome(low.mul(low)) == ("0", :rounded_down)
+  expect outcome(low.neg().div(high)) == ("-0", :rounded_up)
 }
 
 test "a zero that came from an underflow is like any other" {
-  tiny = float(1, -exponent_limit)
-  var zero = tiny.mul(tiny).value
+  var zero = smallest().mul(smallest()).value
   for _ in 0..10 { zero = zero.mul(zero).value }
   expect outcome(zero.add(float(3))) == ("3p0", :exact)
 }
 
 test "a multiply-add's product may lie outside the exponent's range" {
-  top = exponent_limit - 1
-  (huge, tiny) = (float(1, top, 3), float(1, -exponent_limit, 3))
-  expect outcome(huge.mul_add(float(2), huge.neg())) == ("1p{top}", :exact)
-  expect outcome(huge.mul_add(huge, Float.infinity(3).neg())) == ("-inf", :exact)
-  expect outcome(huge.mul_add(huge, tiny)) == ("inf", :rounded_up)
-  expect outcome(tiny.mul_add(tiny, huge, 3, :away_from_zero)) == ("5p{top - 2}", :rounded_up)
-  expect outcome(tiny.mul_add(tiny.neg(), Float.zero(3))) == ("-0", :rounded_up)
+  (high, low) = (top_power(3), smallest(3))
+  expect outcome(high.mul_add(float(2), high.neg())) == (spelled_top_power, :exact)
+  expect outcome(high.mul_add(high, Float.infinity(3).neg())) == ("-inf", :exact)
+  expect outcome(high.mul_add(high, low)) == ("inf", :rounded_up)
+  expect outcome(low.mul_add(low, high, 3, :away_from_zero))
+    == ("5p{exponent_limit - 3}", :rounded_up)
+  expect outcome(low.mul_add(low.neg(), Float.zero(3))) == ("-0", :rounded_up)
 }
 
 test "zeros and infinities multiply and divide as in IEEE 754" {

@@ -1,7 +1,9 @@
 import anyfloat { Float, Precision, Rounding, Undefined, exponent_limit }
 import random
 import ./model { Fraction, expect_rounded, fraction, whole }
-import ./samples { float, outcome, random_float, random_precision, small_floats }
+import ./samples {
+  float, outcome, random_float, random_precision, small_floats, spelled_smallest, top_power,
+}
 
 fn true_remainder(a: Float, b: Float, round: Round) -> Fraction {
   ratio = fraction(a).over(fraction(b))
@@ -38,13 +40,13 @@ test "mixed remainders agree with the model" (seed: u64, rounding: Rounding) {
 }
 
 test "a remainder is exact across the widest gap" {
-  (huge, tiny) = (float(1, exponent_limit - 1), float(3, -exponent_limit))
+  (high, low) = (top_power(), float(3, -exponent_limit))
 
   // An odd power of two is one less than a multiple of 3.
-  expect outcome(huge.rem(tiny)) == ("1p{1 - exponent_limit}", :exact)
-  expect outcome(huge.rem_nearest(tiny)) == ("-1p{-exponent_limit}", :exact)
-  expect outcome(tiny.rem(huge)) == ("3p{-exponent_limit}", :exact)
-  expect outcome(tiny.rem_nearest(huge)) == ("3p{-exponent_limit}", :exact)
+  expect outcome(high.rem(low)) == ("1p{1 - exponent_limit}", :exact)
+  expect outcome(high.rem_nearest(low)) == ("-" + spelled_smallest, :exact)
+  expect outcome(low.rem(high)) == ("3p{-exponent_limit}", :exact)
+  expect outcome(low.rem_nearest(high)) == ("3p{-exponent_limit}", :exact)
 }
 
 test "remainders with zeros and infinities follow IEEE 754" {

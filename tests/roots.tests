@@ -1,7 +1,7 @@
 import anyfloat { Float, Rounding, exponent_limit }
 import random
 import ./model { expect_rounded, fraction }
-import ./samples { float, outcome, random_float, random_precision }
+import ./samples { float, outcome, random_float, random_precision, smallest }
 
 test "the root of every small value agrees with the model" {
   (bits, rounding) = (each(1..5), each(Rounding.all))
@@ -27,11 +27,11 @@ test "roots agree with the model, even at and beside a square" (seed: u64, round
 }
 
 test "roots of the extremes, zeros and infinities" {
-  expect outcome(float(1, -exponent_limit).sqrt()) == ("1p{-exponent_limit / 2}", :exact)
+  expect outcome(smallest().sqrt()) == ("1p{-exponent_limit / 2}", :exact)
   expect outcome(float(9, exponent_limit - 4).sqrt()) == ("3p{exponent_limit / 2 - 2}", :exact)
   expect outcome(Float.zero(8).sqrt()) == ("0", :exact)
   expect outcome(Float.zero(8).neg().sqrt()) == ("-0", :exact)
   expect outcome(Float.infinity(8).sqrt()) == ("inf", :exact)
-  expect float(-1, -exponent_limit).sqrt() fails :root_of_negative
+  expect smallest().neg().sqrt() fails :root_of_negative
   expect Float.infinity(8).neg().sqrt() fails :root_of_negative
 }

@@ -1,6 +1,6 @@
 // Operands and shorthands for the other tests.
 
-import anyfloat { Accuracy, Float, Precision, Rounded }
+import anyfloat { Accuracy, Float, Precision, Rounded, exponent_limit }
 import big { Integer }
 import random { Rng }
 import ../core/dyadic { Dyadic }
@@ -12,10 +12,29 @@ pub fn float(mantissa: Int, exponent: Int = 0, precision: Precision = 64) -> Flo
   made.value
 }
 
-// Nothing that took time or memory according to an exponent would get through these two.
+// These two are well inside the range, but nothing that took time or memory according to an
+// exponent would get through them.
 pub fn tiny() -> Float { float(1, -1_000_000_000_000_000, 53) }
 
 pub fn huge() -> Float { float(1, 1_000_000_000_000_000, 53) }
+
+// The ends of the range.
+pub fn smallest(precision: Precision = 64) -> Float { float(1, -exponent_limit, precision) }
+
+pub fn largest(precision: Precision) -> Float {
+  float((1 << precision) - 1, exponent_limit - precision, precision)
+}
+
+// The highest power of two in the range. Twice this overflows.
+pub fn top_power(precision: Precision = 64) -> Float { float(1, exponent_limit - 1, precision) }
+
+// What `spelled` should give for those three. No call of the package works these out.
+pub const spelled_smallest: Text = "1p{-exponent_limit}"
+pub const spelled_top_power: Text = "1p{exponent_limit - 1}"
+
+pub fn spelled_largest(precision: Precision) -> Text {
+  "{(1 << precision) - 1}p{exponent_limit - precision}"
+}
 
 // A finite value's magnitude, as core/ takes it.
 pub fn dyadic(x: Float) -> Dyadic {

@@ -1,7 +1,10 @@
 import anyfloat { Float, Rounding, exponent_limit }
 import random
 import ./model { expect_rounded, fraction }
-import ./samples { float, outcome, random_float, random_precision, small_floats }
+import ./samples {
+  float, outcome, random_float, random_precision, small_floats, smallest, spelled_top_power,
+  top_power,
+}
 
 test "every sum of two small values agrees with the model" {
   (precision, rounding) = (each(1, 2, 4), each(Rounding.all))
@@ -34,17 +37,16 @@ test "sums and differences of mixed precisions agree with the model" (
 
 // Lining these up would take 2^61 bits.
 test "the smallest value still nudges a sum across the widest gap" {
-  top = exponent_limit - 1
-  (huge, tiny) = (float(1, top, 3), float(1, -exponent_limit, 3))
-  expect outcome(huge.add(tiny)) == ("1p{top}", :rounded_down)
-  expect outcome(tiny.add(huge, rounding: :toward_positive)) == ("5p{top - 2}", :rounded_up)
-  expect outcome(huge.sub(tiny)) == ("1p{top}", :rounded_up)
-  expect outcome(tiny.sub(huge, rounding: :toward_zero)) == ("-7p{top - 3}", :rounded_up)
+  (high, low) = (top_power(3), smallest(3))
+  expect outcome(high.add(low)) == (spelled_top_power, :rounded_down)
+  expect outcome(low.add(high, rounding: :toward_positive))
+    == ("5p{exponent_limit - 3}", :rounded_up)
+  expect outcome(high.sub(low)) == (spelled_top_power, :rounded_up)
+  expect outcome(low.sub(high, rounding: :toward_zero)) == ("-7p{exponent_limit - 4}", :rounded_up)
 }
 
 test "a sum can overflow, and a difference can underflow" {
-  huge = float(1, exponent_limit - 1)
-  expect outcome(huge.add(huge)) == ("inf", :rounded_up)
+  expect outcome(top_power().add(top_power())) == ("inf", :rounded_up)
   expect outcome(float(4, -exponent_limit - 2).sub(float(5, -exponent_limit - 2)))
     == ("-0", :rounded_up)
 }

@@ -1,7 +1,10 @@
 import anyfloat { Float, Precision, Rounding, exponent_limit }
 import random
 import ./model { expect_rounded, fraction, whole }
-import ./samples { float, outcome, random_float, random_precision, shown, small_floats }
+import ./samples {
+  float, outcome, random_float, random_precision, shown, small_floats, smallest, spelled_largest,
+  spelled_smallest, spelled_top_power, top_power,
+}
 
 fn doubles(numbers: [F64]) -> List<Float> { numbers.map(number => Float.from_f64(number).value) }
 
@@ -113,26 +116,26 @@ test "many small values can carry across a gap, and outweigh a larger one" {
 
 // Lining these up would take 2^61 bits.
 test "the smallest value survives a cancellation, and breaks a tie, across the widest gap" {
-  (huge, tiny) = (float(1, exponent_limit - 1), float(1, -exponent_limit))
+  (high, low) = (top_power(), smallest())
   (one, five) = (float(1), float(5))
-  expect outcome(Float.total([huge, tiny, huge.neg()])) == ("1p{-exponent_limit}", :exact)
-  expect shown(Float.total([huge, five, tiny, huge.neg()], 2)) == "6 rounded_up"
-  expect shown(Float.total([tiny, five, tiny.neg()], 2)) == "4 rounded_down"
-  expect shown(Float.total([five, tiny.neg()], 2, :nearest_away)) == "4 rounded_down"
-  expect outcome(Float.total([one, huge, tiny.neg(), one.neg()], 3, :toward_zero))
+  expect outcome(Float.total([high, low, high.neg()])) == (spelled_smallest, :exact)
+  expect shown(Float.total([high, five, low, high.neg()], 2)) == "6 rounded_up"
+  expect shown(Float.total([low, five, low.neg()], 2)) == "4 rounded_down"
+  expect shown(Float.total([five, low.neg()], 2, :nearest_away)) == "4 rounded_down"
+  expect outcome(Float.total([one, high, low.neg(), one.neg()], 3, :toward_zero))
     == ("7p{exponent_limit - 4}", :rounded_down)
 }
 
 test "only the whole total can overflow or underflow" {
-  huge = float(1, exponent_limit - 1)
-  expect outcome(Float.total([huge, huge, huge.neg()])) == ("1p{exponent_limit - 1}", :exact)
-  expect outcome(Float.total([huge, huge, huge])) == ("inf", :rounded_up)
-  expect outcome(Float.total([huge, huge, huge], 2, :toward_zero))
-    == ("3p{exponent_limit - 2}", :rounded_down)
+  high = top_power()
+  expect outcome(Float.total([high, high, high.neg()])) == (spelled_top_power, :exact)
+  expect outcome(Float.total([high, high, high])) == ("inf", :rounded_up)
+  expect outcome(Float.total([high, high, high], 2, :toward_zero))
+    == (spelled_largest(2), :rounded_down)
 
-  (tiny, next) = (float(4, -exponent_limit - 2), float(5, -exponent_limit - 2))
-  expect outcome(Float.total([next, tiny.neg(), tiny])) == ("5p{-exponent_limit - 2}", :exact)
-  expect outcome(Float.total([tiny, next.neg()])) == ("-0", :rounded_up)
-  expect outcome(Float.total([next, tiny.neg()], 8, :toward_positive))
-    == ("1p{-exponent_limit}", :rounded_up)
+  (low, next) = (float(4, -exponent_limit - 2), float(5, -exponent_limit - 2))
+  expect outcome(Float.total([next, low.neg(), low])) == ("5p{-exponent_limit - 2}", :exact)
+  expect outcome(Float.total([low, next.neg()])) == ("-0", :rounded_up)
+  expect outcome(Float.total([next, low.neg()], 8, :toward_positive))
+    == (spelled_smallest, :rounded_up)
 }

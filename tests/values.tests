@@ -2,7 +2,10 @@ import anyfloat { Accuracy, Float, Rounding, exponent_limit, max_precision }
 import big { Integer }
 import random
 import ./model { expect_rounded, fraction }
-import ./samples { float, outcome, random_float, random_precision, spelled }
+import ./samples {
+  float, largest, outcome, random_float, random_precision, smallest, spelled, spelled_largest,
+  spelled_smallest,
+}
 
 fn at_3_bits(mantissa: Int, exponent: Int, rounding: Rounding) -> (Text, Accuracy) {
   outcome(Float.from_parts(Integer.from_int(mantissa), exponent, 3, rounding))
@@ -22,11 +25,11 @@ test "an integer is rounded to nearest, with ties going to even" {
 
 test "an answer that's too large is rounded in the chosen direction" {
   last = exponent_limit - 3
-  expect at_3_bits(7, last, :away_from_zero) == ("7p{last}", :exact)
-  expect at_3_bits(29, last - 2, :nearest_even) == ("7p{last}", :rounded_down)
+  expect at_3_bits(7, last, :away_from_zero) == (spelled_largest(3), :exact)
+  expect at_3_bits(29, last - 2, :nearest_even) == (spelled_largest(3), :rounded_down)
   expect at_3_bits(15, last - 1, :nearest_even) == ("inf", :rounded_up)
-  expect at_3_bits(1, Int.max_value(), :toward_zero) == ("7p{last}", :rounded_down)
-  expect at_3_bits(-1, exponent_limit, :toward_positive) == ("-7p{last}", :rounded_up)
+  expect at_3_bits(1, Int.max_value(), :toward_zero) == (spelled_largest(3), :rounded_down)
+  expect at_3_bits(-1, exponent_limit, :toward_positive) == ("-" + spelled_largest(3), :rounded_up)
   expect at_3_bits(-1, exponent_limit, :toward_negative) == ("-inf", :rounded_down)
   expect at_3_bits(0, Int.max_value(), :away_from_zero) == ("0", :exact)
 }
@@ -35,19 +38,19 @@ test "an answer that's too small is rounded once, and keeps its sign" {
   first = -exponent_limit
   expect at_3_bits(7, first - 2, :toward_zero) == ("7p{first - 2}", :exact)
   expect at_3_bits(-1, first - 1, :nearest_even) == ("-0", :rounded_up)
-  expect at_3_bits(1, first - 1, :nearest_away) == ("1p{first}", :rounded_up)
-  expect at_3_bits(1025, first - 11, :nearest_even) == ("1p{first}", :rounded_up)
+  expect at_3_bits(1, first - 1, :nearest_away) == (spelled_smallest, :rounded_up)
+  expect at_3_bits(1025, first - 11, :nearest_even) == (spelled_smallest, :rounded_up)
   expect at_3_bits(1023, first - 11, :nearest_away) == ("0", :rounded_down)
-  expect at_3_bits(1, Int.min_value(), :toward_positive) == ("1p{first}", :rounded_up)
+  expect at_3_bits(1, Int.min_value(), :toward_positive) == (spelled_smallest, :rounded_up)
 }
 
 fn ascending() -> List<Float> {
   positive: List<Float> = [
-    float(1, -exponent_limit, 1),
+    smallest(1),
     float(3, -1, 2),
     float(Int.max_value(), -62),
     float(2),
-    float(7, exponent_limit - 3, 3),
+    largest(3),
     Float.infinity(5),
   ]
 
