@@ -8,20 +8,20 @@ import ./samples {
   tiny,
 }
 
-test "the sine, cosine and tangent of an angle in the fourth quadrant" {
+test "an angle in the fourth quadrant has the right sine, cosine and tangent" {
   angle = float(5, 0, 53)
   expect shown(angle.sin()) == "-0.9589242746631385 rounded_up"
   expect shown(angle.cos()) == "0.28366218546322625 rounded_down"
   expect shown(angle.tan()) == "-3.380515006246586 rounded_down"
 }
 
-test "a large angle loses no bits" {
+test "a large angle's sine and cosine lose no bits" {
   angle = Float.parse("1e22", 53).value
   expect shown(angle.sin()) == "-0.8522008497671888 rounded_up"
   expect shown(angle.cos()) == "0.523214785395139 rounded_up"
 }
 
-test "nor does an angle beside a multiple of pi" {
+test "an angle beside a multiple of pi loses no bits" {
   pi = Float.pi(53).value
   expect shown(pi.sin()) == "1.2246467991473532e-16 rounded_up"
   expect shown(pi.div(float(2), 53).value.tan()) == "16331239353195370 rounded_up"
@@ -66,7 +66,7 @@ test "the smallest angle's sine underflows" {
   expect outcome(smallest().neg().sin(53, :toward_zero)) == ("-0", :rounded_up)
 }
 
-test "the answers for a zero are exact" {
+test "the sine, cosine and tangent of a zero are exact" {
   (zero, rounding) = (each(Float.zero(8), Float.zero(8).neg()), each(Rounding.all))
   expect shown(zero.sin(53, rounding)) == "{zero} exact"
   expect shown(zero.tan(53, rounding)) == "{zero} exact"

@@ -46,7 +46,7 @@ test "a difference keeps its bits, however many cancel" {
   expect whole(1).distance_to(nearly_one) == interval(3, 3, -60)
 }
 
-test "a wide gap isn't filled" {
+test "a sum or a difference of intervals doesn't fill a wide gap" {
   far_below = interval(5, 6, -(1 << 61))
   expect whole(1).plus(far_below) == interval(128, 129, -7)
   expect whole(1).distance_to(far_below) == interval(127, 128, -7)

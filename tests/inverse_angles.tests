@@ -9,7 +9,7 @@ import ./samples {
   spelled_smallest, tiny, top_power,
 }
 
-test "some familiar angles" {
+test "the inverse calls give the familiar fractions of pi" {
   expect shown(float(1, -1).asin(53)) == "0.5235987755982989 rounded_up"
   expect shown(float(-1).acos(53)) == "3.141592653589793 rounded_down"
   expect shown(float(-1).asin(53)) == "-1.5707963267948966 rounded_up"
@@ -76,7 +76,7 @@ test "a tiny angle is just above its sine, and just below its tangent" {
     == ("1p{exponent + 1}", :rounded_down)
 }
 
-test "angles just beside an axis" {
+test "a point just beside an axis has that axis's angle, once it's rounded" {
   expect shown(huge().atan()) == "1.5707963267948966 rounded_down"
   expect shown(tiny().acos()) == "1.5707963267948966 rounded_down"
   expect shown(tiny().atan2(Float.zero(53))) == "1.5707963267948966 rounded_down"
@@ -91,7 +91,7 @@ test "a zero that came from an underflow has the same angles as any other" {
   expect shown(zero.atan2(zero.neg(), 53)) == "3.141592653589793 rounded_down"
 }
 
-test "an angle underflows" {
+test "the angle of a point that all but lies on the axis underflows" {
   // The first is just under the tie at half of the smallest value.
   expect outcome(smallest().atan2(float(2), 53, :nearest_away)) == ("0", :rounded_down)
   expect outcome(smallest().atan2(float(3, -1))) == (spelled_smallest, :rounded_up)

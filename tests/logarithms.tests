@@ -20,7 +20,7 @@ test "logarithms and their bounds agree with the model, even beside 1" (seed: u6
   }
 }
 
-test "the logarithms of the extremes" {
+test "the logarithms of the ends of the range agree with the model" {
   exponent = each(-exponent_limit, exponent_limit - 1)
   answer = reference.ln(whole(2)).times(whole(exponent))
   expect_answer(answer, 100, rounding => float(1, exponent).ln(100, rounding))

@@ -21,7 +21,7 @@ test at_8_bits {
   "-1.25e-99999999999999999999999" => ("-0", :rounded_up)
 }
 
-test "anything else is refused" {
+test "a text that isn't a decimal number or an infinity is refused" {
   text = each(
     "",
     "-",

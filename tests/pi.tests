@@ -3,7 +3,7 @@ import ../core/pi { pi }
 import ./reference { expect_answer, expect_bounds }
 import ./samples { shown }
 
-test "pi's first digits" {
+test "pi has its known first digits" {
   expect shown(Float.pi(53)) == "3.141592653589793 rounded_down"
   expect shown(Float.pi(53, :toward_positive)) == "3.1415926535897936 rounded_up"
   expect Float.pi(200).value.to_decimal(50).value

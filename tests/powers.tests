@@ -2,7 +2,7 @@ import anyfloat { Float, Rounding, exponent_limit }
 import random
 import ../core/growth
 import ./model { fraction }
-import ./reference { expect_answer, expect_bounds }
+import ./reference { expect_answer, expect_bounds, expect_narrow }
 import ./samples {
   dyadic, float, huge, outcome, random_below, random_precision, shown, spelled_smallest,
   spelled_top_power, tiny, top_power,
@@ -20,7 +20,7 @@ test "a power that fits is exact in every direction" {
   expect shown(nine.pow(half, 2, rounding)) == "3 exact"
 }
 
-test "a tie is broken as chosen" {
+test "a power that's a tie is rounded in the chosen direction" {
   expect shown(float(10).pow(float(23), 53)) == "1e23 rounded_down"
   expect shown(float(10).pow(float(23), 53, :nearest_away)) == "1.0000000000000001e23 rounded_up"
   expect shown(float(25).pow(float(3, -1), 6)) == "124 rounded_down"
@@ -50,7 +50,7 @@ test "every small power whose answer is a fraction agrees with the model" {
   }
 }
 
-test "other powers and their bounds agree with the model" (seed: u64) {
+test "irrational powers and their bounds agree with the model" (seed: u64) {
   var rng = random.new(seed)
   (precision, bits) = (random_precision(edit rng), rng.between(16, 300))
 
@@ -77,9 +77,10 @@ test "small powers and their bounds agree with the model" (seed: u64) {
   }
 
   // Even a short answer has to be strictly between its bounds.
-  [low, high] = model.ends(growth.power(dyadic(x), dyadic(y), y.is_negative, bits))
+  bounds = growth.power(dyadic(x), dyadic(y), y.is_negative, bits)
+  [low, high] = model.ends(bounds)
   expect low.times(low).compare(square) < 0 < high.times(high).compare(square)
-  expect high.minus(low).compare(low.times(model.power(2, 12 - bits))) <= 0
+  expect_narrow(bounds, bits)
 }
 
 test "powers on both sides of the largest small exponent agree with the model" {
@@ -128,7 +129,7 @@ test "a tiny power is just beside 1" {
   expect shown(float(1, -2).pow(tiny(), 53, :toward_zero)) == "0.9999999999999999 rounded_down"
 }
 
-test "powers at the ends of the range" {
+test "a power of two overflows or underflows just past the ends of the range" {
   two = float(2)
   expect outcome(two.pow(float(exponent_limit - 1))) == (spelled_top_power, :exact)
   expect outcome(two.pow(float(1, 60))) == ("inf", :rounded_up)

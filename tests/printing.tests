@@ -30,7 +30,7 @@ fn value_of(text: Str) -> Fraction {
   Fraction { ..whole(1), numerator }.times(power(10, tens - places))
 }
 
-test "digits agree with the model" (seed: u64, rounding: Rounding) {
+test "the digits of to_decimal agree with the model" (seed: u64, rounding: Rounding) {
   var rng = random.new(seed)
   for _ in 0..10 {
     (x, count) = (random_float(edit rng), rng.between(1, [4, 70][rng.below(2)]))
@@ -41,9 +41,9 @@ test "digits agree with the model" (seed: u64, rounding: Rounding) {
   }
 }
 
-fn shown(text: Str, precision: Int) -> Text { "{Float.parse(text, precision).value}" }
+fn reprinted(text: Str, precision: Int) -> Text { "{Float.parse(text, precision).value}" }
 
-test shown {
+test reprinted {
   "0.1", 200                   => "0.1"
   "-1500", 53                  => "-1500"
   "12.50", 53                  => "12.5"
@@ -115,7 +115,7 @@ test "the smallest and largest values read back" {
 }
 
 // Nothing proves that these calls end without a panic, and the model can't reach this far.
-test "text works at any exponent" (seed: u64) {
+test "a value at any exponent prints, and its text reads back" (seed: u64) {
   var rng = random.new(seed)
   parts = random_float(edit rng).parts() else panic("samples are finite")
   (bits, count) = (random_precision(edit rng), rng.between(1, 40))

@@ -58,7 +58,7 @@ test "products and quotients overflow and underflow" {
   expect outcome(low.neg().div(high)) == ("-0", :rounded_up)
 }
 
-test "a zero that came from an underflow is like any other" {
+test "a zero that came from an underflow multiplies and adds like any other" {
   var zero = smallest().mul(smallest()).value
   for _ in 0..10 { zero = zero.mul(zero).value }
   expect outcome(zero.add(float(3))) == ("3p0", :exact)

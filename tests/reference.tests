@@ -80,11 +80,16 @@ pub fn expect_answer(answer: Fraction, precision: Precision, call: fn(Rounding) 
   }
 }
 
-// Expects bounds to hold the answer, and to lose no more than 12 of their bits. A result's spare
-// bits would hide either fault from nearly any test of results.
+// Expects bounds to hold the answer, and to be narrow. A result's spare bits would hide either
+// fault from nearly any test of results.
 pub fn expect_bounds(bounds: Signed, answer: Fraction, bits: Size) {
-  [low, high] = ends(bounds.magnitude)
   expect bounds.is_negative == (answer.sign() < 0)
   expect holds(bounds.magnitude, answer.abs())
+  expect_narrow(bounds.magnitude, bits)
+}
+
+// Expects bounds to lose no more than 12 of their bits.
+pub fn expect_narrow(bounds: Interval, bits: Size) {
+  [low, high] = ends(bounds)
   expect high.minus(low).compare(low.times(power(2, 12 - bits))) <= 0
 }

@@ -26,7 +26,7 @@ test "roots agree with the model, even at and beside a square" (seed: u64, round
   }
 }
 
-test "roots of the extremes, zeros and infinities" {
+test "roots follow IEEE 754 for zeros, infinities and the ends of the range" {
   expect outcome(smallest().sqrt()) == ("1p{-exponent_limit / 2}", :exact)
   expect outcome(float(9, exponent_limit - 4).sqrt()) == ("3p{exponent_limit / 2 - 2}", :exact)
   expect outcome(Float.zero(8).sqrt()) == ("0", :exact)

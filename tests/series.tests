@@ -24,7 +24,7 @@ test "a sum by binary splitting agrees with the model" (seed: u64) {
   }
 }
 
-test "so does a sum in pieces" (seed: u64) {
+test "a sum in pieces agrees with the model" (seed: u64) {
   var rng = random.new(seed)
 
   // Few leading zeros make the most pieces.

@@ -28,7 +28,7 @@ test "0.1, 0.2 and -0.3 have one exact total in any order" {
   expect shown(Float.total(values)) == "2.7755575615628914e-17 exact"
 }
 
-test "a tie goes the chosen way, and a further value breaks it" {
+test "a total that's a tie goes the chosen way, and a further value breaks it" {
   expect shown(Float.total(doubles([1.0, 1.0, 3.0]), 2)) == "4 rounded_down"
   expect shown(Float.total(doubles([1.0, 1.0, 3.0]), 2, :nearest_away)) == "6 rounded_up"
   expect shown(Float.total(doubles([1.0, 1.0, 3.0, 0.25]), 2)) == "6 rounded_up"
