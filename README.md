@@ -1,39 +1,50 @@
 # anyfloat
-Binary floating-point numbers with as many bits as you choose, for Stet programs. Each value has its own precision. Each result is the true answer rounded once, and comes with a note of which way it went.
+This Stet package gives you binary floating-point numbers with as many bits as you choose. Use it when you suspect that rounding errors have spoiled a calculation: run the calculation again with more bits, and see whether its answer holds.
 
-It needs neither trust nor any permission. Add it to your project with `stet add path/to/this/folder my/anyfloat`, and then:
+Each value has its own precision. Each result is the true answer rounded once, and comes with a note of which way it went.
+
+## Rerunning a calculation with more bits
+Add the package to your project with `stet add path/to/this/folder my/anyfloat`. It needs neither trust nor any permission. Then write your calculation as a function of the number of bits, and call it with more and more of them. To try this one, save it as src/main.stet, run `stet build`, and run `tmp/main`.
 
 ```stet
-import my/anyfloat { Float }
+import my/anyfloat { Float, Precision }
+
+fn number(n: Int, bits: Precision) -> Float { Float.from_int(n, bits).value }
+
+// Each term is 111 - 1130 / v + 3000 / (v * u), where u and v are the two terms before it.
+fn recurrence(bits: Precision) -> Float {
+  var u = number(2, bits), v = number(-4, bits)
+  for _ in 0..29 {
+    // A result has the precision of its operands. `.value` takes it without its note.
+    first = number(111, bits).sub(number(1130, bits).div(v).value).value
+    second = number(3000, bits).div(v.mul(u).value).value
+    (u, v) = (v, first.add(second).value)
+  }
+
+  v
+}
 
 fn main() {
-  tenth = Float.parse("0.1", 200).value  // 200 bits
-  three = Float.from_int(3, 2).value  // 2 bits
-
-  // A result has the highest precision of its operands, and is rounded to nearest.
-  quotient = tenth.div(three).value
-  Console.print("{quotient.precision} bits: {quotient.to_decimal(5).value}")  // 200 bits: 3.3333e-2
-
-  // Or you can choose both.
-  root = three.sqrt(precision: 24, rounding: :toward_positive)
-  Console.print("{root.value} was {root.accuracy}")  // 1.7320509 was rounded_up
-
-  // A list's total is rounded once, and not at each step.
-  total = Float.total(List.filled(1_000_000, Float.from_f64(0.1).value))
-  Console.print("{total.value} was {total.accuracy}")  // 100000 was rounded_down
-
-  // Pi, powers, logarithms and angles are rounded once too.
-  sine = Float.pi(53).value.sin()
-  Console.print("{sine.value} was {sine.accuracy}")  // 1.2246467991473532e-16 was rounded_up
-  power = Float.from_f64(6.25).value.pow(Float.from_f64(1.5).value)
-  Console.print("{power.value} was {power.accuracy}")  // 15.625 was exact
+  for bits in [53, 200, 400] {
+    Console.print("{bits} bits: {recurrence(bits).to_decimal(10).value}")
+  }
 }
 ```
 
-demo/main.stet reruns an ill-conditioned calculation with more and more bits. Build it with `stet build demo/main.stet -o tmp/demo`, and run `tmp/demo`.
+It prints each answer to ten digits:
+
+```text
+53 bits: 1.000000000e2
+200 bits: 6.005648689e0
+400 bits: 6.005648689e0
+```
+
+With the 53 bits of an F64 the answer is 100, which looks tidy and is wrong. With 200 bits it's about 6.0056, and doubling the bits again changes none of the ten digits. Such agreement is good evidence, though it isn't a proof.
+
+demo/main.stet reruns another calculation in the same way, and demo/tour.stet shows how to choose a result's precision and direction, and how to read its note. To run either from this folder, give its path to `stet run`.
 
 ## Calls
-A call that may round returns a `Rounded { value, accuracy }`. The accuracy is `:exact`, `:rounded_up` (above the true answer) or `:rounded_down` (below it). The call's last argument is optional, and is the direction: `:nearest_even` (the default), `:nearest_away`, `:toward_zero`, `:away_from_zero`, `:toward_positive` or `:toward_negative`. A calculation takes an optional precision before that.
+A call that may round returns a `Rounded { value, accuracy }`. The accuracy is `:exact`, `:rounded_up` (above the true answer) or `:rounded_down` (below it). The call's last argument is optional, and is the direction: `:nearest_even` (the default), `:nearest_away`, `:toward_zero`, `:away_from_zero`, `:toward_positive` or `:toward_negative`. A calculation takes an optional precision before that, and otherwise its result has the highest precision of its operands.
 
 | To | Call |
 |-|-|
@@ -93,42 +104,53 @@ A call works with more bits when its answer is very near a float or a tie, as it
 - At a million bits, the logarithm of the largest or the smallest value takes about 3 s, and so can a power of it.
 - An angle just inside the limit takes about 0.2 s at 53 bits.
 
-## What's proved
-The proofs rely on the claims of Stet's `big` package, and of its sort. "Rounded once" is defined in meaning.stet for a Float, in machine.stet for an F64 or an Int, and in core/digits.stet for decimal digits. Each rule says what a call gives if it finishes. Only `total` has a proof that it always does.
+## What's proved, and what's only tested
+Adding, subtracting, multiplying, dividing, multiply-adds, remainders, square roots and totals are proved to give the true answer rounded once, with a true note, at every precision and in every direction. So are reading a number from text, writing it to a chosen number of digits, and converting it to or from an F64 or an Int.
 
+Pi, exponentials, logarithms, powers and angles are only partly proved. They work out a lower and an upper bound on the answer. Rounding from those bounds is proved, but that the true answer lies between them is only tested, against a slow model and against the MPFR library.
+
+Time and the bytes of memory that a call takes are only measured. A proof says what a call gives if it finishes, and only `total` has a proof that it always does. Square roots and printed digits also rest on checks that run on every call, and would panic rather than give a wrong answer.
+
+All of the proofs rely on the claims of Stet's `big` package, and of its sort. The rest of this section has the details.
+
+### Proved
 - **Arithmetic.** For finite operands of any precisions, `add`, `sub`, `mul`, `div`, `mul_add`, `rem`, `rem_nearest`, `sqrt` and `with_precision` give the true answer rounded once, with the right precision and note, whenever there is a finite answer. That covers ties, overflow and underflow.
 - **Infinities and zeros.** For every other operand, those calls give IEEE 754's answer, and every zero has IEEE 754's sign. They fail just where it gives a NaN, with the failure that names the cause.
 - **Totals.** For any list of finite values, `Float.total` gives the true total rounded once, with the right precision and note, and a zero has the sign given above. Infinities of one sign give that infinity, and it fails just for those of both. Reordering the list changes neither the result nor its note. The total of one value is what `with_precision` gives, and that of two is what `add` gives.
-- **Making a value.** `from_int`, `from_parts`, `from_f64` and `parse` round the exact value of their input once, whatever its exponent. `from_f64` fails just for a NaN, and `parse` just for a text that's neither an infinity nor a number as core/numerals.stet defines one.
+- **Making a value.** `from_int`, `from_parts`, `from_f64` and `parse` round the exact value of their input once, whatever its exponent. `from_f64` fails just for a NaN, and `parse` just for a text that's neither an infinity nor a decimal number.
 - **Reading a value.** `to_f64`, `to_int` and the text of `to_decimal` are the value rounded once, with a true note. `to_int` gives none just for an infinity or a result that doesn't fit. `parts` is the exact value, and its mantissa is odd unless it's zero.
-- **What "rounded once" guarantees for a Float** (proved.stet). A result is on the side that you chose, and no float of its precision lies between it and the true answer. In rounding to nearest, none is nearer than a finite result, a tie goes to even or away from zero as you chose, and overflow begins half a step past the largest value.
-- Raising a value's precision never changes it, and `neg` and `abs` change only its sign.
-- `compare` orders all values as on the number line.
+- **What "rounded once" guarantees for a Float.** A result is on the side that you chose, and no float of its precision lies between it and the true answer. In rounding to nearest, none is nearer than a finite result, a tie goes to even or away from zero as you chose, and overflow begins half a step past the largest value.
+- **Precision, sign and order.** Raising a value's precision never changes it, and `neg` and `abs` change only its sign. `compare` orders all values as on the number line.
 - **Memory.** In `add`, `sub` and `mul_add`, the numbers that are lined up, added and rounded have lengths that go by the call's precisions, whatever the gap in exponents. The bytes that the call takes are only tested.
 - **No crashes.** Given enough memory and stack, nothing panics in the arithmetic above, `total`, `compare`, `parts` or the conversions other than text. The proof leaves out two things: the check in `sqrt` below, and the checks on the shifts that line up a total's values.
 
-**Pi, exponentials, logarithms, powers and angles** are tested, and not proved, to give the true answer rounded once, since the prover has no real numbers. Unless its answer is exact or a tie, each call works out a lower and an upper bound, and narrows them until they settle the result. These parts are proved:
+### Partly proved
+Pi, exponentials, logarithms, powers and angles are tested, and not proved, to give the true answer rounded once, since the prover has no real numbers. Unless its answer is exact or a tie, each call works out a lower and an upper bound, and narrows them until they settle the result. These parts are proved:
 - The result is what every number strictly between those bounds rounds to, at your precision and in your direction, and its note is true of them all. That the true answer is one of those numbers is only tested.
 - Each call fails just where IEEE 754 gives a NaN or an angle is past the limit, with the failure that names the cause. Where IEEE 754 gives an exact zero, one or infinity for a special operand, so does the call, with the right sign.
 - A power is negative just when its base is and its exponent is odd. When `pow` works out an answer in full, that's the true power, and it's rounded once.
-- The bounds on a sum, a difference, a product, a whole power, a quotient or a root hold its true value (core/intervals.stet). The bounds on each series hold all of its partial sums from some term on, and so its limit (core/series.stet, core/short_arguments.stet and core/pi.stet). From 4,000 bits up, an argument is split into pieces, and that's proved of each piece's series.
+- The bounds on a sum, a difference, a product, a whole power, a quotient or a root hold its true value. The bounds on each series hold all of its partial sums from some term on, and so its limit. From 4,000 bits up, an argument is split into pieces, and that's proved of each piece's series.
 
-**Checked on every call.** Some of those proofs rest on a check, which would panic rather than give a wrong answer:
+### Checked on every call
+Some of those proofs rest on a check, which would panic rather than give a wrong answer:
 - `sqrt`, and every other call that takes a root on the way, checks the integer root that it gets from `big`.
 - `to_decimal` and `"{x}"` check that an estimated logarithm left them a spare digit.
 - `"{x}"` checks that its digits are exact, or inside the interval that rounds to x. Given that, `parse` is proved to read the text back as x.
 
-**Only tested:**
-- That the true value of pi, an exponential, a logarithm, a power or an angle is between its bounds. That covers the choice of each series, the identities that lead from it to the answer or join its pieces, how a small power is made of a root, a whole power and a quotient, the sign of a logarithm, sine, cosine or tangent, and the shortcut for an answer far outside the range. The tests compare both the results and the bounds themselves with a slow model (tests/reference.tests), and the results with MPFR, at up to 20,000 bits and on answers up to 1,500 bits from a float or a tie. At a million bits, they check that the exponential, the logarithm and the calls on one angle undo each other.
+### Only tested
+- That the true value of pi, an exponential, a logarithm, a power or an angle is between its bounds. That covers the choice of each series, the identities that lead from it to the answer or join its pieces, how a small power is made of a root, a whole power and a quotient, the sign of a logarithm, sine, cosine or tangent, and the shortcut for an answer far outside the range. The tests compare both the results and the bounds themselves with a slow model, and the results with MPFR, at up to 20,000 bits and on answers up to 1,500 bits from a float or a tie. At a million bits, they check that the exponential, the logarithm and the calls on one angle undo each other.
 - That those calls always finish and don't panic, which needs `pow` to find every answer that's exact or a tie.
-- Their time and memory. The scripts test/time_*.py hold the calls to the times in NOTES.md, and test/cost_of_extreme_operands.py measures exponents from one end of the range to the other.
+- Their time and memory. The tests hold the calls to the times in NOTES.md, from 200 bits to a million digits, and measure exponents from one end of the range to the other.
 - That the arithmetic and the conversions always finish, and that `parse`, `to_decimal` and `"{x}"` don't panic.
 - That `"{x}"` is the shortest such text, and the nearest of those, and which layout a text has. The smallest magnitude is the exception that's described above.
-- The bytes that a sum or a multiply-add really takes, which would also show a list that's built and never used. test/memory_of_sums.py measures them at gaps from 0 to 2^59.
-- A total's time and memory, and that its shifts pass their checks. `big` limits a shift to 2^56 places, and reaching that should take a list of petabytes. test/time_totals.py times lists of a million values, and test/memory_of_sums.py measures totals across those same gaps.
-- That a result holds only the memory that its own precision needs. test/memory_of_kept_results.py measures that for every call that rounds to a Float.
+- The bytes that a sum or a multiply-add really takes, which would also show a list that's built and never used. They're measured at gaps from 0 to 2^59.
+- A total's time and memory, and that its shifts pass their checks. `big` limits a shift to 2^56 places, and reaching that should take a list of petabytes. The tests time lists of a million values, and measure totals across those same gaps.
+- That a result holds only the memory that its own precision needs. That's measured for every call that rounds to a Float.
 - That a call rounds to nearest, with ties going to even, if you leave out the direction. The claims are about the direction that it's given.
-- That the claims quote IEEE 754 and the syntax of a number rightly. tests/specials.tests asks the processor about zeros and infinities in the arithmetic, `pow` and `atan2`. Remainders and the other calls have examples of their own.
-- That the package needs no trust. test/new_project.py adds it to a new project that grants it nothing, and there runs the example above, the demo and every public call.
+- That the claims quote IEEE 754 and the syntax of a number rightly. The tests ask the processor about zeros and infinities in the arithmetic, `pow` and `atan2`. Remainders and the other calls have examples of their own.
+- That the package needs no trust. A test adds it to a new project that grants it nothing, and there runs the example above, the demos and every public call.
 
-The tests also compare the package with a slow model on exact fractions (tests/model.tests), with the processor at 53 bits, and with MPFR where that's installed (test/mpfr.py).
+The tests also compare the package with a slow model on exact fractions, with the processor at 53 bits, and with MPFR where that's installed.
+
+### Checking it yourself
+`stet prove --thorough` checks the proofs, and `stet test --thorough --scripts` runs the tests. "Rounded once" is defined in meaning.stet for a Float, in machine.stet for an F64 or an Int, and in core/digits.stet for decimal digits. What it guarantees is in proved.stet, and core/numerals.stet defines the syntax of a number.

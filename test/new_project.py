@@ -65,21 +65,29 @@ class NewProject(unittest.TestCase):
         # It passes even if some public call needs a permission, and just names the `may` line.
         self.assertNotRegex("\n".join(self.added), r"(?i)trust|will need|`may ")
 
-    def test_readme_example(self):
+    def test_the_readme_example_prints_what_it_says(self):
         readme = (PACKAGE / "README.md").read_text(encoding="utf-8")
         [example] = re.findall(r"```stet\n(.*?)```", readme, re.DOTALL)
-        promised = re.findall(r"Console\.print\(.*\)  // (.*)", example)
+        [promised] = re.findall(r"```text\n(.*?)```", readme, re.DOTALL)
+        self.assertEqual(promised.splitlines(), [
+            "53 bits: 1.000000000e2", "200 bits: 6.005648689e0", "400 bits: 6.005648689e0",
+        ])
+        self.assertEqual(self.output_of(example), promised.splitlines())
+
+    def test_the_tour_prints_what_it_says(self):
+        tour = (PACKAGE / "demo/tour.stet").read_text()
+        promised = re.findall(r"Console\.print\(.*\)  // (.*)", tour)
         self.assertEqual(promised, [
             "200 bits: 3.3333e-2", "1.7320509 was rounded_up", "100000 was rounded_down",
             "1.2246467991473532e-16 was rounded_up", "15.625 was exact",
         ])
-        self.assertEqual(self.output_of(example), promised)
+        self.assertEqual(self.output_of_copy("demo/tour.stet"), promised)
 
-    def test_demo(self):
+    def test_the_demo_settles_by_200_bits(self):
         lines = self.output_of_copy("demo/main.stet")
         self.assertEqual(lines[3], "Rump's example at 200 bits: -8.2739605994682136814e-1")
 
-    def test_caught_failures(self):
+    def test_a_caught_failure_prints_its_message(self):
         self.assertEqual(self.output_of(CAUGHT_FAILURES), [
             "zero divided by zero is undefined",
             "a negative number has no square root",
@@ -112,7 +120,7 @@ class NewProject(unittest.TestCase):
         self.assertIn("mul_add", public)
         self.assertEqual(public - called, set())
 
-    def test_every_call(self):
+    def test_every_call_gives_its_answer(self):
         self.assertEqual(self.output_of_copy("tools/every_call.stet"), [
             "parse: 0.1 rounded_up",
             "from_f64: 0.5 exact",
