@@ -114,6 +114,8 @@ proof fn product_holds(a: Interval, b: Interval, total: Interval, x: Fraction, y
     y.numerator * one,
     b.upper() * y.denominator,
   )
+
+  // The total's lower bound is at most the product of the two lower bounds.
   mul_monotonic(total.lower() * one, a.lower() * b.lower(), common)
 
   // The upper bound mirrors the lower.

@@ -43,7 +43,6 @@ proof fn keeps_its_size(leading: Addend, answer: Int, place: Int, bits: Int) {
 
   leading.magnitude.is_below_top(leading.top() - 1)
   grains.two_to_grows(place + bits, leading.top() - 2)
-  grains.two_to_grows(place, place + bits - 1)
 }
 
 proof fn is_long_enough(leading: Truncated, answer: Int, bits: Int) {
