@@ -6,7 +6,7 @@
 
 part proofs/pi
 
-import big { Nat }
+import big { Integer }
 import ./dyadic { Dyadic }
 import ./fractions { Fraction, LastTerm }
 import ./intervals { Interval, whole }
@@ -34,10 +34,10 @@ Ramanujan is Splittable {
   spec fn true_step(self, k: Int) -> Steps { one_step(true_weight(k - 1), true_ratio(k)) }
 
   fn step(self, k: Size) -> Run {
-    coefficient = nat(4 * k - 1).mul(nat(2 * k - 1)).mul(nat(4 * k - 3))
-    divisor = nat(k).mul(nat(k)).mul(nat(k)).mul(nat(396 * 396 * 396 * 396 / 8))
-    total = divisor.mul(weight(k - 1))
-    Run { coefficient: coefficient.to_integer(), total: total.to_integer(), divisor, shift: 0 }
+    coefficient = Integer.from_int(4 * k - 1).mul_int(2 * k - 1).mul_int(4 * k - 3)
+    denominator = Integer.from_int(k).mul_int(k).mul_int(k).mul_int(396 * 396 * 396 * 396 / 8)
+    total = denominator.mul_int(weight(k - 1))
+    Run { coefficient, total, divisor: take denominator.magnitude, shift: 0 }
   }
 }
 
@@ -65,7 +65,7 @@ fn series_sum(bits: Size) -> Interval {
   proof steps_are_positive(1, count)
 
   // All of the later terms add up to at most twice the first of them.
-  high = total.magnitude.add(coefficient.magnitude.mul(weight(count)).shl(1))
+  high = total.add(coefficient.mul_int(2 * weight(count))).magnitude
   numerator = Interval { low: total.magnitude, high, exponent: 0, bits }
   denominator = Interval.exactly(Dyadic { mantissa: divisor, exponent: shift }, bits)
   spec exact = Fraction { numerator: steps(1, count).denominator }
@@ -85,6 +85,4 @@ fn series_sum(bits: Size) -> Interval {
   numerator.with_bits(bits).over(denominator.with_bits(bits))
 }
 
-fn weight(k: Size) -> Nat { nat(1103 + 26390 * k) }
-
-fn nat(number: Int) -> Nat { Nat.from_u64(u64(number)) }
+fn weight(k: Size) -> Int { 1103 + 26390 * k }

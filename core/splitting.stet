@@ -62,7 +62,7 @@ pub fn Splittable.run(self, first: Size, last: Size) -> Run {
   joined(@run(first, middle), @run(middle + 1, last))
 }
 
-fn joined(left: Run, right: Run) -> Run {
+inline fn joined(left: Run, right: Run) -> Run {
   claim result.steps() == left.steps().then(right.steps())
 
   proof big.exponents_add(2, left.shift, right.shift)
